@@ -1,0 +1,170 @@
+// Pareto smoothing, which replaces the largest weights with what a curve fitted to them expects.
+import ./pareto { Pareto }
+
+// What the largest weights look like.
+pub type Tail =
+  // They follow a Pareto curve with this shape, often called k. The larger, the heavier.
+  | pareto(F64)
+  // They're all equal, so there's nothing to smooth.
+  | flat
+  // Too few of them stand out to fit a curve.
+  | too_short
+
+pub data Smoothed { weights: List<F64>, tail: Tail }
+
+// Weights that are equal apart from rounding, of which `weight` is the largest.
+data Level { weight: F64, count: Int }
+
+const shortest_tail = 5
+
+// Weights within this fraction of each other count as equal. Subtracting two log densities leaves
+// rounding noise, and a curve that's fitted to noise can have any shape.
+const tie_tolerance = 1.5e-8
+
+pub spec fn are_weights(weights: [F64]) -> Bool {
+  every i in 0..weights.size { 0.0 <= weights[i] <= 1.0 }
+}
+
+// No weight overtakes another, and equal ones stay equal.
+pub spec fn keeps_order(before: [F64], after: [F64]) -> Bool {
+  after.size == before.size and every i in 0..before.size {
+    every j in 0..before.size {
+      if before[i] <= before[j] { after[i] <= after[j] }
+    }
+  }
+}
+
+spec fn are_descending(levels: [Level]) -> Bool {
+  every i in 0..levels.size {
+    0.0 < levels[i].weight <= 1.0 and every j in 0..i { levels[i].weight <= levels[j].weight }
+  }
+}
+
+// Smooths weights from 0 to 1. `efficiency` is how many independent draws each draw is worth.
+pub fn smooth(raw: [F64], efficiency: F64) -> Smoothed {
+  require raw.all(weight => 0.0 <= weight <= 1.0)
+  claim keeps_order(raw, result.weights)
+  claim are_weights(result.weights)
+  claim every i in 0..raw.size { (result.weights[i] == 0.0) == (raw[i] == 0.0) }
+
+  var ascending = raw.filter(weight => weight > 0.0)
+  ascending.sort()
+  wanted = tail_size(ascending.size, efficiency)
+  if wanted < shortest_tail { return Smoothed { weights: raw, tail: :too_short } }
+
+  // The last level is the cutoff, and those before it are the tail.
+  levels = top_levels(ascending, wanted + 1)
+  size = levels[..levels.size - 1].sum(level => level.count)
+  if 0 < size < shortest_tail { return Smoothed { weights: raw, tail: :too_short } }
+  if levels.size <= 2 { return Smoothed { weights: raw, tail: :flat } }
+
+  spread = spread_ties(levels)
+  cutoff = spread[0]
+  curve = pareto.fit(spread[1..].map(weight => weight - cutoff))
+    else return Smoothed { weights: raw, tail: :pareto(F64.infinity()) }
+
+  expected = expected_weights(levels, size, curve, cutoff)
+  Smoothed { weights: replace_tail(raw, levels, expected), tail: :pareto(curve.shape) }
+}
+
+// Returns how many of the largest weights the curve should be fitted to.
+fn tail_size(draws: Size, efficiency: F64) -> Int {
+  size = min(F64(draws) / 5.0, 3.0 * (F64(draws) / efficiency).sqrt())
+  size.ceil().to_int() else panic("an efficiency is positive")
+}
+
+// Returns the fewest levels, from the largest down, that hold `count` of the weights.
+fn top_levels(ascending: [F64], count: Int) -> List<Level> {
+  proved require every weight in ascending { 0.0 < weight <= 1.0 }
+  proved require ascending.sorted((a, b) => a < b)
+  claim are_descending(result)
+
+  var levels = List<Level>(), end = ascending.size
+  while ascending.size - end < count {
+    invariant are_descending(levels)
+    invariant every level in levels {
+      every i in 0..end { ascending[i] <= level.weight }
+    }
+
+    weight = ascending[end - 1]
+    start = ascending[..end - 1].partition_point(each => each < weight * (1.0 - tie_tolerance))
+    levels.push(Level { weight, count: end - start })
+    end = start
+  }
+
+  levels
+}
+
+// Returns the cutoff and then the tail in ascending order, with each level's weights spread up to
+// halfway toward its neighbors. A weight that has no tie stays where it is. The fit assumes that
+// there are no ties, and without this it takes a heavy tail of discrete draws for a light one.
+fn spread_ties(levels: [Level]) -> List<F64> {
+  last = levels.size - 1
+  var spread: List<F64> = [spread_weight(levels, last, levels[last].count - 1)]
+  for at in reverse 0..last {
+    for rank in 0..levels[at].count { spread.push(spread_weight(levels, at, rank)) }
+  }
+
+  spread
+}
+
+fn spread_weight(levels: [Level], at: Int, rank: Int) -> F64 {
+  level = levels[at]
+  offset = midpoint(rank, level.count) - 0.5
+  neighbor = levels.get(if offset < 0.0 { at + 1 } else { at - 1 }) else return level.weight
+  level.weight + (neighbor.weight - level.weight) * offset.abs()
+}
+
+// Returns the weight that the curve expects at each level of the tail, which has `size` weights.
+// Tied weights share the mean of their quantiles, so that the order of the draws doesn't matter.
+fn expected_weights(levels: [Level], size: Int, curve: Pareto, cutoff: F64) -> List<F64> {
+  var expected = List<F64>(), below = size
+  for level in levels[..levels.size - 1] {
+    below -= level.count
+    var total = 0.0
+    for rank in below..below + level.count { total += curve.quantile(midpoint(rank, size)) }
+    expected.push(cutoff + total / F64(level.count))
+  }
+
+  expected
+}
+
+// Gives each weight above the last level what's expected of its level.
+fn replace_tail(raw: [F64], levels: [Level], expected: [F64]) -> List<F64> {
+  proved require are_weights(raw) and are_descending(levels)
+  claim keeps_order(raw, result)
+  claim are_weights(result)
+  claim every i in 0..raw.size { (result[i] == 0.0) == (raw[i] == 0.0) }
+
+  floor = levels[levels.size - 1].weight
+  smoothed = descending_within(expected, floor, levels[0].weight)
+  raw.map(weight => {
+    if weight <= floor { return weight }
+    smoothed[levels.partition_point(level => level.weight >= weight) - 1]
+  })
+}
+
+// The method caps smoothed weights at the largest raw one. Quantiles are in order already, apart
+// from their rounding, which mustn't be allowed to reverse two weights.
+fn descending_within(values: [F64], low: F64, high: F64) -> List<F64> {
+  proved require low <= high
+  claim every i in 0..result.size {
+    low <= result[i] <= high and every j in 0..i { result[i] <= result[j] }
+  }
+
+  var limited = List<F64>(), ceiling = high
+  for value in values {
+    invariant low <= ceiling <= high
+    invariant every i in 0..limited.size {
+      ceiling <= limited[i] <= high and every j in 0..i { limited[i] <= limited[j] }
+    }
+
+    if value < ceiling { ceiling = max(value, low) }
+    limited.push(ceiling)
+  }
+
+  limited
+}
+
+// Returns the middle of one of `count` equal parts of the range from 0 to 1.
+fn midpoint(part: Int, count: Int) -> F64 { (F64(part) + 0.5) / F64(count) }

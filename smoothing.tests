@@ -1,0 +1,103 @@
+import random
+
+fn relative(weights: [F64]) -> List<F64> {
+  largest = weights.max() else panic("no weights")
+  weights.map(weight => weight / largest)
+}
+
+fn pareto_weights(count: Size, shape: F64, seed: Int) -> List<F64> {
+  var rng = random.new(seed)
+  relative(List.filled_by(count, _ => (1.0 - rng.float()).pow(-shape)))
+}
+
+fn shape_of(raw: [F64]) -> F64 {
+  :pareto(shape) = smooth(raw, 1.0).tail else panic("no curve was fitted")
+  shape
+}
+
+test tail_size {
+  20, 1.0      => 4
+  21, 1.0      => 5
+  100, 1.0     => 20
+  10_000, 1.0  => 300
+  10_000, 0.25 => 600
+}
+
+// The method as its paper gives it, which assumes that there are no ties and no zeros.
+fn plain_smooth(raw: [F64]) -> (List<F64>, F64) {
+  count = F64(raw.size)
+  size = min(count / 5.0, 3.0 * count.sqrt()).ceil().to_int() else panic("not a number")
+  order = List.filled_by(raw.size, i => i).sorted_by(i => raw[i])
+  tail = order.last_items(size)
+  cutoff = raw[order[raw.size - size - 1]]
+  curve = pareto.fit(tail.map(i => raw[i] - cutoff)) else panic("no fit")
+  var weights = copy raw
+  for rank, i in tail {
+    weights[i] = min(cutoff + curve.quantile((F64(rank) + 0.5) / F64(size)), 1.0)
+  }
+
+  (weights, curve.shape)
+}
+
+test "without ties it agrees with the published method" (seed: Int, extra: u8) {
+  raw = pareto_weights(21 + 2 * Int(extra), each(0.2, 0.7, 2.0), seed)
+  (weights, shape) = plain_smooth(raw)
+  expect shape_of(raw).is_near(shape, 1e-9)
+  for i, weight in smooth(raw, 1.0).weights { expect weight.is_near(weights[i], 1e-9 * weight) }
+}
+
+test "it finds the shape of the tail" {
+  shape = each(0.2, 0.5, 0.9)
+  expect shape_of(pareto_weights(50_000, shape, 1)).is_near(shape, 0.15)
+}
+
+test "it finds the shape of a tail of discrete draws" {
+  // Each level has half the draws of the one below, and 2^shape times its weight.
+  shape = each(0.3, 0.6, 0.9)
+  levels = List.filled_by(8000, i => (8000.0 / (F64(i) + 0.5)).log2().floor())
+  raw = levels.map(level => (shape * level).exp2())
+  expect shape_of(relative(raw)).is_near(shape, 0.1)
+}
+
+test "an outlier is pulled in" {
+  var raw = pareto_weights(1000, 0.3, 2).map(weight => weight / 100.0)
+  raw.push(1.0)
+  expect smooth(raw, 1.0).weights[1000] < 0.1
+}
+
+test "ties, zeros and tiny weights keep their order" (seed: Int, step: u8, kinds: u8) {
+  var rng = random.new(seed)
+  raw = List.filled_by(120, _ => (-F64(rng.below(1 + Int(kinds)) * Int(step)) / 16.0).exp())
+  weights = smooth(raw, 1.0).weights
+  for i in 0..raw.size {
+    expect (weights[i] == 0.0) == (raw[i] == 0.0)
+    for j in 0..raw.size { expect raw[i] > raw[j] or weights[i] <= weights[j] }
+  }
+
+  expect smooth(raw.reversed(), 1.0).weights == weights.reversed()
+}
+
+test "draws with no weight don't change the fit" {
+  raw = pareto_weights(200, 0.5, 3)
+  zeros = List.filled(5000, 0.0)
+  alone = smooth(raw, 1.0)
+  expect smooth(raw + zeros, 1.0) == Smoothed { ..alone, weights: alone.weights + zeros }
+}
+
+test "equal largest weights are left alone, even with rounding noise" {
+  noisy = pareto_weights(each(30, 500), 2.0, 4).map(weight => 1.0 - 1e-12 + 1e-12 * weight)
+  raw = noisy + List.filled(500, 0.5)
+  expect smooth(raw, 1.0) == Smoothed { weights: raw, tail: :flat }
+}
+
+test "a tail of fewer than five is left alone" {
+  few = pareto_weights(20, 0.5, 5)
+  expect smooth(few, 1.0) == Smoothed { weights: few, tail: :too_short }
+  spike = List.filled(4, 1.0) + List.filled(500, 0.001)
+  expect smooth(spike, 1.0) == Smoothed { weights: spike, tail: :too_short }
+}
+
+test "a tail that's too wide to fit is infinitely heavy" {
+  raw = List.filled_by(100, i => if i == 0 { 1.0 } else { F64(i) * 1e-320 })
+  expect smooth(raw, 1.0) == Smoothed { weights: raw, tail: :pareto(F64.infinity()) }
+}
