@@ -1,0 +1,88 @@
+import random
+
+const infinity = F64.infinity()
+
+fn log_normal(x: F64, mean: F64, deviation: F64) -> F64 {
+  -0.5 * ((x - mean) / deviation).powi(2) - deviation.ln()
+}
+
+fn normal_draws(count: Size, mean: F64, seed: Int) -> List<F64> {
+  var rng = random.new(seed)
+  List.filled_by(count, _ => mean + rng.normal())
+}
+
+// Reweights draws from the standard normal distribution to another normal one.
+fn normal_sample(
+  count: Size,
+  mean: F64,
+  deviation: F64,
+  options: Options = Options {},
+) -> Sample<F64> {
+  draws = normal_draws(count, 0.0, 1)
+  log_old = draws.map(x => log_normal(x, 0.0, 1.0))
+  from_run(draws, log_old, draws.map(x => log_normal(x, mean, deviation)), options)
+}
+
+test "weights are in proportion to new density over old" {
+  sample = from_run<Text>(["a", "b", "c"], [0.0, 2.0.ln(), 0.0], [0.0, 6.0.ln(), impossible])
+  expect sample.weights[0].is_near(0.25, 1e-15) and sample.weights[1].is_near(0.75, 1e-15)
+  expect sample.weights[2] == 0.0
+  expect sample.effective_size.is_near(1.6, 1e-12)
+}
+
+test "unchanged assumptions give equal weights, whatever the constant" {
+  draws = normal_draws(1000, 0.0, 1)
+  log_old = draws.map(x => log_normal(x, 0.0, 1.0))
+  constant = each(0.0, 0.1, -5000.0)
+  sample = from_run(draws, log_old, log_old.map(value => value + constant))
+  expect sample.tail == :flat
+  expect sample.weights.all(weight => weight.is_near(0.001, 1e-14))
+  expect sample.effective_size.is_near(1000.0, 1e-9)
+}
+
+test "the effective size is what theory predicts" {
+  // Moving a standard normal's mean by m leaves a fraction exp(-m^2) of the draws.
+  efficiency = each(1.0, 0.25)
+  sample = normal_sample(10_000, 0.5, 1.0, Options { efficiency })
+  expect (sample.effective_size / (10_000.0 * efficiency)).is_near((-0.25).exp(), 0.02)
+}
+
+test "a draw with a larger density ratio never has a smaller weight" {
+  sample = normal_sample(2000, each(0.5, 3.0, 200.0), 1.0)
+  order = List.filled_by(2000, i => i).sorted_by(i => sample.draws[i])
+  expect order.map(i => sample.weights[i]).is_sorted()
+  expect sample.tail is :pareto(_) and sample.weights != normalized(sample.raw_weights)
+}
+
+test "the most extreme log densities don't overflow" {
+  huge = F64.max_value()
+  expect from_run<Int>([1, 2], [-huge, huge], [huge, -huge]).weights == [1.0, 0.0]
+  expect from_run<Int>([1, 2], [huge, huge], [-huge, -huge]).weights == [0.5, 0.5]
+}
+
+test "any valid densities give weights that add up to 1" (values: List<F64>, seed: Int) {
+  choices = values.filter(value => value.is_finite()) + [0.0]
+  var rng = random.new(seed)
+  log_old = List.filled_by(100, _ => choices[rng.below(choices.size)])
+  log_new = List.filled_by(100, _ => choices[rng.below(choices.size)] * rng.float())
+  sample = from_run(List.filled(100, 0), log_old, log_new)
+  expect math.sum(sample.weights).is_near(1.0, 1e-12)
+  expect 0.999 <= sample.effective_size <= 100.001
+}
+
+test "input that makes no sense is refused" {
+  second = Position { run: 0, draw: 1 }
+  expect from_run<Int>([], [], []) fails :no_draws
+  expect from_run<Int>([1], [0.0], [impossible]) fails :no_possible_draw
+  expect from_run<Int>([1, 2], [0.0], [0.0, 0.0]) fails :wrong_count(0)
+  expect from_run<Int>([1], [0.0], [0.0, 0.0]) fails :wrong_count(0)
+  for bad in [F64.nan(), infinity, impossible] {
+    expect from_run<Int>([1, 2], [0.0, bad], [0.0, 0.0]) fails :bad_old_density(second)
+  }
+
+  for bad in [F64.nan(), infinity] {
+    expect from_run<Int>([1, 2], [0.0, 0.0], [0.0, bad]) fails :bad_new_density(second)
+  }
+
+  expect "{InputError.bad_new_density(second)}" == "draw 1 of run 0 has an invalid new log density"
+}
