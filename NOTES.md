@@ -12,5 +12,5 @@
 2. A draw that is impossible under the new assumptions gets no weight, and affects no answer.
 3. A tail heavier than the threshold marks every estimate unreliable.
 4. Resampling returns exactly the requested number of original draws.
-5. An answer that's called reliable is close to the truth about the new distribution.
+5. An answer that rests on a handful of draws is never called reliable.
 6. Input that makes no sense is refused with its position, and never turns into a number.

@@ -6,7 +6,11 @@ pub module
 import math
 import ./densities
 import ./smoothing { are_weights, keeps_order }
+import ./summaries { Weighted }
+import ./verdict
 
+pub type Doubt = verdict.Doubt
+pub type Estimate<T: Owned> = verdict.Estimate<T>
 pub type InputError = densities.InputError
 pub type Position = densities.Position
 pub type Tail = smoothing.Tail
@@ -14,12 +18,25 @@ pub type Tail = smoothing.Tail
 // The log density of a draw that can't happen, which is -infinity.
 pub const impossible: F64 = densities.impossible
 
+pub type Limit = F64 where not it.is_nan()
 pub type Efficiency = F64 where it > 0.0 and it.is_finite()
 
 pub data Options {
   // How many independent draws each draw is worth. For a Markov chain, pass its effective sample
   // size over its length.
   efficiency: Efficiency = 1.0,
+  // The heaviest tail shape to trust. By default it's 0.7, or less with under 2,155 weighted draws.
+  threshold: Limit? = none,
+  // The smallest effective sample size to trust. The fitted shape is noisy, and with much less than
+  // 100, answers that are far off often pass as reliable.
+  min_effective_size: Limit = 100.0,
+}
+
+// The quantity that was asked about has no usable value for this draw, counting from 0.
+pub data InvalidValue { draw: Int }
+
+InvalidValue is Shown {
+  fn text(self) -> Text { "the quantity isn't a finite number for draw {@draw}" }
 }
 
 // Draws with weights that make them stand for the new distribution.
@@ -32,9 +49,14 @@ pub type Sample<T: Owned> {
   pub readonly tail: Tail,
   // About how many independent draws from the new distribution would be as good as these.
   pub readonly effective_size: F64,
+  // The heaviest tail shape that's trusted.
+  pub readonly threshold: F64,
+  // The verdict, which every estimate carries. It's none if they're reliable.
+  pub readonly doubt: Doubt?,
 }
   claim @weights.size == @draws.size
   claim keeps_order(@raw_weights, @weights)
+  claim if @tail is :pareto(shape) and shape > @threshold { @doubt is some(:heavy_tail(_, _)) }
 
 // Reweights the draws of one run, given each one's natural log density under the old assumptions
 // and the new. Either list may leave out a normalizing constant.
@@ -58,6 +80,26 @@ pub fn from_run<T: Owned>(
   weigh(draws, densities.ratios(log_old, log_new), options)
 }
 
+// Estimates the mean of a quantity under the new assumptions. For a probability, make the quantity
+// 1 or 0. It isn't called for a draw that has no weight.
+pub fn Sample.mean(self, quantity: fn(T) -> F64) -> Estimate<F64> fails InvalidValue {
+  claim if succeeds { identical(result.doubt(), @doubt) }
+
+  verdict.mark(summaries.mean(@weighted_values(quantity)), @doubt)
+}
+
+fn Sample.weighted_values(self, quantity: fn(T) -> F64) -> List<Weighted> fails InvalidValue {
+  var items = List<Weighted>()
+  for draw, weight in @weights {
+    if weight == 0.0 { continue }
+    value = quantity(@draws[draw])
+    if not value.is_finite() { fail InvalidValue { draw } }
+    items.push(Weighted { value, weight })
+  }
+
+  items
+}
+
 fn weigh<T: Owned>(
   take draws: List<T>,
   take raw_weights: List<F64>,
@@ -68,7 +110,10 @@ fn weigh<T: Owned>(
   smoothed = smoothing.smooth(raw_weights, options.efficiency)
   weights = normalized(smoothed.weights)
   effective_size = options.efficiency * effective_count(smoothed.weights)
-  Sample { draws, raw_weights, weights, tail: smoothed.tail, effective_size }
+  weighted_draws = raw_weights.count(weight => weight > 0.0)
+  threshold = options.threshold else verdict.default_threshold(weighted_draws)
+  doubt = verdict.judge(smoothed.tail, threshold, effective_size, options.min_effective_size)
+  Sample { draws, raw_weights, weights, tail: smoothed.tail, effective_size, threshold, doubt }
 }
 
 fn normalized(weights: [F64]) -> List<F64> {
@@ -94,4 +139,12 @@ pub spec fn Sample.ignores_impossible(self, log_new: [F64]) -> Bool {
   @weights.size == log_new.size and every i in 0..log_new.size {
     if log_new[i] == -F64.infinity() { @weights[i] == 0.0 }
   }
+}
+
+// The sample was judged by the limits that the caller chose.
+pub spec fn Sample.follows(self, options: Options) -> Bool {
+  (if options.threshold is some(chosen) { @threshold == chosen } else { @threshold <= 0.7 })
+    and (if @tail is :too_short or @effective_size < options.min_effective_size {
+      @doubt is not none
+    })
 }

@@ -86,3 +86,63 @@ test "input that makes no sense is refused" {
 
   expect "{InputError.bad_new_density(second)}" == "draw 1 of run 0 has an invalid new log density"
 }
+
+test "means are those of the new distribution" {
+  sample = normal_sample(20_000, 0.5, 0.8)
+  expect sample.mean(x => x).trusted().is_near(0.5, 0.02)
+  expect sample.mean(x => (x - 0.5).powi(2)).trusted().is_near(0.64, 0.02)
+  expect sample.mean(x => if x > 0.5 { 1.0 } else { 0.0 }).trusted().is_near(0.5, 0.02)
+}
+
+test "the mean of a constant is that constant" {
+  constant = each(1.0, 0.1, F64.max_value())
+  expect normal_sample(each(49, 500), 0.5, 1.0).mean(_ => constant).regardless() == constant
+}
+
+test "an impossible draw isn't asked for its value" {
+  sample = from_run<F64>([-1.0, 4.0, 16.0], [0.0, 0.0, 0.0], [impossible, 0.0, 0.0])
+  expect sample.mean(x => x.sqrt()).regardless() == 3.0
+  expect sample.mean(x => (8.0 - x).sqrt()) fails InvalidValue { draw: 2 }
+  expect sample.mean(x => 1.0 / (x - 4.0)) fails InvalidValue { draw: 1 }
+}
+
+test "a heavy tail makes a mean unreliable" {
+  sample = normal_sample(4000, 4.0, 1.0)
+  expect sample.threshold == 0.7
+  expect sample.mean(x => x) is :unreliable(_, :heavy_tail(_, _))
+}
+
+test "the caller can set the limits" {
+  expect normal_sample(1000, 0.5, 1.0).doubt is none
+  expect normal_sample(1000, 0.5, 1.0, Options { threshold: -1.0 }).doubt is some(:heavy_tail(_, _))
+  strict = Options { min_effective_size: 900.0 }
+  expect normal_sample(1000, 0.5, 1.0, strict).doubt is some(:few_effective_draws(_, _))
+}
+
+test "a handful of draws isn't trusted, however the rest were ruled out" {
+  ruled_out = each(impossible, -1000.0, -50.0)
+  log_new = List.filled(each(1, 6), 0.0) + List.filled(1000, ruled_out)
+  zeros = List.filled(log_new.size, 0.0)
+  expect from_run(zeros, zeros, log_new).doubt is not none
+}
+
+test "the threshold goes by the draws that have weight" {
+  log_new = List.filled(100, 0.0) + List.filled(5000, impossible)
+  zeros = List.filled(log_new.size, 0.0)
+  expect from_run(zeros, zeros, log_new).threshold.is_near(0.5, 1e-12)
+}
+
+test "over many runs, means that are called reliable are close to the truth" {
+  // The draws are standard normal, and the new mean goes from near them to far outside them.
+  var trusted = 0, misses = 0
+  for seed in 0..100 {
+    truth = F64(seed) / 20.0
+    draws = normal_draws(2000, 0.0, seed)
+    sample = from_run(draws, List.filled(2000, 0.0), draws.map(x => truth * x))
+    :reliable(mean) = sample.mean(x => x) else continue
+    trusted += 1
+    if not mean.is_near(truth, 0.5) { misses += 1 }
+  }
+
+  expect trusted >= 30 and misses == 0
+}

@@ -1,0 +1,72 @@
+// Decides whether answers can be trusted, and marks them so.
+import ./smoothing { Tail }
+
+// A reason not to trust an answer.
+pub type Doubt =
+  // The tail's shape, and then the threshold that it's above.
+  | heavy_tail(F64, F64)
+  // Too few of the largest weights stand out to tell how heavy the tail is.
+  | unknown_tail
+  // The effective sample size, and then the minimum that it's below.
+  | few_effective_draws(F64, F64)
+
+Doubt is Shown {
+  fn text(self) -> Text {
+    match self {
+      :heavy_tail(shape, threshold) => "the weights' tail has shape {shape.to_fixed(2)}, and the threshold is {threshold.to_fixed(2)}"
+      :unknown_tail => "there are too few draws in the weights' tail to judge it"
+      :few_effective_draws(size, minimum) =>
+        "the effective sample size is {size.to_fixed(1)}, and min_effective_size is {minimum}"
+    }
+  }
+}
+
+// An answer, which can't be read without facing its verdict.
+pub type Estimate<T: Owned> = reliable(T) | unreliable(T, Doubt)
+
+// Returns the answer, or fails if it's unreliable.
+pub fn Estimate.trusted(take self) -> T fails Doubt {
+  claim succeeds == (old self is :reliable(_))
+
+  match take self {
+    :reliable(value) => value
+    :unreliable(_, doubt) => fail doubt
+  }
+}
+
+// Returns the answer even if it's unreliable.
+pub fn Estimate.regardless(take self) -> T {
+  match take self {
+    :reliable(value) | :unreliable(value, _) => value
+  }
+}
+
+pub fn Estimate.doubt(self) -> Doubt? {
+  match self {
+    :reliable(_) => none
+    :unreliable(_, doubt) => doubt
+  }
+}
+
+pub fn mark<T: Owned>(take value: T, doubt: Doubt?) -> Estimate<T> {
+  if doubt is some(reason) { :unreliable(value, reason) } else { :reliable(value) }
+}
+
+// The heaviest tail that this many draws can cope with, from Vehtari and others (2024).
+pub fn default_threshold(draws: Size) -> F64 {
+  claim result <= 0.7
+
+  limit = 1.0 - 1.0 / F64(draws).log10()
+  if limit < 0.7 { limit } else { 0.7 }
+}
+
+pub fn judge(tail: Tail, threshold: F64, effective_size: F64, min_effective_size: F64) -> Doubt? {
+  match tail {
+    :pareto(shape) if shape > threshold => :heavy_tail(shape, threshold)
+    :too_short => :unknown_tail
+    // A tail can look light when a handful of similar draws have all of the weight.
+    :pareto(_) | :flat if effective_size < min_effective_size =>
+      :few_effective_draws(effective_size, min_effective_size)
+    :pareto(_) | :flat => none
+  }
+}

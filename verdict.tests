@@ -1,0 +1,23 @@
+test "a small sample has a lower threshold" {
+  expect default_threshold(100).is_near(0.5, 1e-12)
+  expect default_threshold(1000).is_near(2.0 / 3.0, 1e-12)
+  expect default_threshold(1_000_000) == 0.7
+}
+
+test "a heavy tail is the first reason for doubt, and a limit itself is allowed" {
+  expect judge(:pareto(0.7), 0.7, 20.0, 20.0) is none
+  expect judge(:pareto(0.71), 0.7, 900.0, 20.0) == :heavy_tail(0.71, 0.7)
+  expect judge(:pareto(0.71), 0.7, 2.0, 20.0) == :heavy_tail(0.71, 0.7)
+  expect judge(:pareto(-1.0), 0.7, 19.0, 20.0) == :few_effective_draws(19.0, 20.0)
+  expect judge(:flat, 0.7, 900.0, 20.0) is none
+  expect judge(:flat, 0.7, 19.0, 20.0) == :few_effective_draws(19.0, 20.0)
+  expect judge(:too_short, 0.7, 900.0, 20.0) == :unknown_tail
+}
+
+test "an unreliable answer has to be asked for by name" {
+  expect mark(5, none).trusted() == 5
+  expect mark(5, :unknown_tail).trusted() fails :unknown_tail
+  expect mark(5, :unknown_tail).regardless() == 5
+}
+
+expect "{Doubt.heavy_tail(F64.infinity(), 0.7)}".ends_with("and the threshold is 0.70")
