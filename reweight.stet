@@ -12,6 +12,7 @@ import ./verdict
 pub type Doubt = verdict.Doubt
 pub type Estimate<T: Owned> = verdict.Estimate<T>
 pub type InputError = densities.InputError
+pub type Percent = summaries.Percent
 pub type Position = densities.Position
 pub type Tail = smoothing.Tail
 
@@ -36,7 +37,7 @@ pub data Options {
 pub data InvalidValue { draw: Int }
 
 InvalidValue is Shown {
-  fn text(self) -> Text { "the quantity isn't a finite number for draw {@draw}" }
+  fn text(self) -> Text { "the quantity is NaN or infinite for draw {@draw}" }
 }
 
 // Draws with weights that make them stand for the new distribution.
@@ -85,15 +86,38 @@ pub fn from_run<T: Owned>(
 pub fn Sample.mean(self, quantity: fn(T) -> F64) -> Estimate<F64> fails InvalidValue {
   claim if succeeds { identical(result.doubt(), @doubt) }
 
-  verdict.mark(summaries.mean(@weighted_values(quantity)), @doubt)
+  items = @weighted_values(quantity, value => value.is_finite())
+  verdict.mark(summaries.mean(items), @doubt)
 }
 
-fn Sample.weighted_values(self, quantity: fn(T) -> F64) -> List<Weighted> fails InvalidValue {
+// Estimates a percentile of a quantity, as the least of its values that has `percent` of the weight
+// at or below it. The quantity may be infinite. It isn't called for a draw that has no weight.
+pub fn Sample.percentile(self, percent: Percent, quantity: fn(T) -> F64) -> Estimate<F64>
+    fails InvalidValue {
+  claim if succeeds { identical(result.doubt(), @doubt) }
+
+  verdict.mark(@percentiles([percent], quantity).regardless()[0], @doubt)
+}
+
+// Estimates several percentiles, in the order that they're given, for the cost of one.
+pub fn Sample.percentiles(self, percents: [Percent], quantity: fn(T) -> F64) -> Estimate<List<F64>>
+    fails InvalidValue {
+  claim if succeeds { identical(result.doubt(), @doubt) }
+
+  items = @weighted_values(quantity, value => not value.is_nan())
+  verdict.mark(summaries.percentiles(items, percents), @doubt)
+}
+
+fn Sample.weighted_values(
+  self,
+  quantity: fn(T) -> F64,
+  is_usable: fn(F64) -> Bool,
+) -> List<Weighted> fails InvalidValue {
   var items = List<Weighted>()
   for draw, weight in @weights {
     if weight == 0.0 { continue }
     value = quantity(@draws[draw])
-    if not value.is_finite() { fail InvalidValue { draw } }
+    if not is_usable(value) { fail InvalidValue { draw } }
     items.push(Weighted { value, weight })
   }
 

@@ -146,3 +146,23 @@ test "over many runs, means that are called reliable are close to the truth" {
 
   expect trusted >= 30 and misses == 0
 }
+
+test "percentiles are those of the new distribution" {
+  sample = normal_sample(20_000, 0.5, 0.8)
+  expect sample.percentile(50.0, x => x).trusted().is_near(0.5, 0.03)
+  range = sample.percentiles([5.0, 95.0], x => x).trusted()
+  expect range[0].is_near(0.5 - 1.645 * 0.8, 0.05) and range[1].is_near(0.5 + 1.645 * 0.8, 0.05)
+}
+
+test "a percentile is never an impossible draw's, and may be infinite" {
+  draws: List<F64> = [-9.0, F64.nan(), 1.0, infinity]
+  sample = from_run(draws, [0.0, 0.0, 0.0, 0.0], [impossible, impossible, 0.0, 0.0])
+  expect sample.percentiles([0.0, 100.0], x => x).regardless() == [1.0, infinity]
+  expect sample.percentile(50.0, x => x - x) fails InvalidValue { draw: 3 }
+}
+
+test "a heavy tail makes percentiles unreliable" {
+  sample = normal_sample(4000, 4.0, 1.0)
+  expect sample.percentile(50.0, x => x) is :unreliable(_, :heavy_tail(_, _))
+  expect sample.percentiles([5.0, 95.0], x => x) is :unreliable(_, :heavy_tail(_, _))
+}

@@ -1,5 +1,7 @@
-// Averages of weighted values.
+// Averages and percentiles of weighted values.
 import math
+
+pub type Percent = F64 where 0.0 <= it <= 100.0
 
 // The weight is positive.
 pub data Weighted { value: F64, weight: F64 }
@@ -17,4 +19,30 @@ pub fn mean(items: [Weighted]) -> F64 {
 
   // The weights' rounding could otherwise give a probability above 1, or overflow.
   total.value().clamp(low, high)
+}
+
+// Returns, for each percent, the least value that has that much of the weight at or below it.
+pub fn percentiles(take items: List<Weighted>, percents: [Percent]) -> List<F64> {
+  require not items.is_empty()
+
+  items.sort_by(item => item.value)
+  totals = running_totals(items.map(item => item.weight))
+  last = items.size - 1
+  percents.map(percent => {
+    // The last weights may be too small to change the total.
+    if percent == 100.0 { return items[last].value }
+    items[totals[..last].partition_point(total => total * 100.0 < percent * totals[last])].value
+  })
+}
+
+// The totals are in units of the largest weight, so that equal weights add up without rounding.
+pub fn running_totals(weights: [F64]) -> List<F64> {
+  largest = weights.max() else return []
+  var totals = List<F64>(), total = 0.0
+  for weight in weights {
+    total += weight / largest
+    totals.push(total)
+  }
+
+  totals
 }

@@ -1,0 +1,32 @@
+data Counted { value: i8, extra: u8 }
+
+test "percentiles agree with repeating each value as often as its weight" (
+  rest: List<Counted>,
+  percent: u8,
+) {
+  // The largest weight is a power of two, so that nothing is rounded.
+  counted = rest + [Counted { value: 0, extra: 255 }]
+  var repeated = List<F64>()
+  for item in counted { repeated.grow_by(1 + Int(item.extra), F64(item.value)) }
+  repeated.sort()
+  whole = Int(percent) % 101
+  rank = max((whole * repeated.size).ceil_div(100), 1)
+
+  items = counted.map(item => Weighted { value: F64(item.value), weight: 1.0 + F64(item.extra) })
+  expect percentiles(items, [F64(whole)]) == [repeated[rank - 1]]
+}
+
+test "equal weights give the ordinary percentiles, whatever their rounding" {
+  items = List.filled_by(100, i => Weighted { value: F64(100 - i), weight: 0.01 })
+  for percent in 1..=100 { expect percentiles(items, [F64(percent)]) == [F64(percent)] }
+}
+
+test "the ends are the least and greatest values, however small their weights" {
+  items = [
+    Weighted { value: 9.0, weight: 1e-300 },
+    Weighted { value: 5.0, weight: 1.0 },
+    Weighted { value: 1.0, weight: 1e-300 },
+  ]
+
+  expect percentiles(items, [100.0, 0.0, 50.0]) == [9.0, 1.0, 5.0]
+}
