@@ -5,6 +5,7 @@ pub module
 
 import math
 import ./densities
+import ./resampling
 import ./smoothing { are_weights, keeps_order }
 import ./summaries { Weighted }
 import ./verdict
@@ -106,6 +107,19 @@ pub fn Sample.percentiles(self, percents: [Percent], quantity: fn(T) -> F64) -> 
 
   items = @weighted_values(quantity, value => not value.is_nan())
   verdict.mark(summaries.percentiles(items, percents), @doubt)
+}
+
+// Returns `count` of the draws in random order, which stand for the new distribution without any
+// weights. A draw may be repeated. The same seed gives the same draws.
+pub fn Sample.resample<T: Owned + Copy>(self, count: Size, seed: Int) -> Estimate<List<T>> {
+  claim identical(result.doubt(), @doubt)
+  claim result.regardless().size == count
+  claim every picked in result.regardless() {
+    any i in 0..@draws.size { identical(picked, @draws[i]) and @weights[i] > 0.0 }
+  }
+
+  picks = resampling.pick(@weights, count, seed)
+  verdict.mark(picks.map(at => @draws[at]), @doubt)
 }
 
 fn Sample.weighted_values(

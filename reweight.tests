@@ -166,3 +166,21 @@ test "a heavy tail makes percentiles unreliable" {
   expect sample.percentile(50.0, x => x) is :unreliable(_, :heavy_tail(_, _))
   expect sample.percentiles([5.0, 95.0], x => x) is :unreliable(_, :heavy_tail(_, _))
 }
+
+test "resampled draws follow the new distribution, and a seed repeats them" {
+  sample = normal_sample(10_000, 0.5, 0.8)
+  draws = sample.resample(2000, 7).trusted()
+  expect (math.sum(draws) / 2000.0).is_near(0.5, 0.05)
+  expect sample.resample(2000, 7).trusted() == draws
+  expect sample.resample(2000, 8).trusted() != draws
+}
+
+test "resampling returns any number of the possible draws" {
+  sample = from_run<Text>(["a", "b", "c"], [0.0, 0.0, 0.0], [impossible, 0.0, impossible])
+  count = each(0, 1, 10)
+  expect sample.resample(count, 1).regardless() == List<Text>.filled(count, "b")
+}
+
+test "a heavy tail makes resampled draws unreliable" {
+  expect normal_sample(4000, 4.0, 1.0).resample(10, 1) is :unreliable(_, :heavy_tail(_, _))
+}

@@ -1,0 +1,31 @@
+// Stratified resampling, which adds less noise than picking each draw independently.
+import random
+import ./summaries
+
+// Picks `count` positions in random order, each about as often as its share of the weight.
+pub fn pick(weights: [F64], count: Size, seed: Int) -> List<Int> {
+  require weights.any(weight => weight > 0.0)
+  claim result.size == count
+  claim every at in result { 0 <= at < weights.size and weights[at] > 0.0 }
+
+  // Only these are looked at, so that no rounding can pick a position that has no weight.
+  var candidates = List<Int>()
+  for at, weight in weights {
+    if weight > 0.0 { candidates.push(at) }
+  }
+
+  totals = summaries.running_totals(candidates.map(at => weights[at]))
+  last = candidates.size - 1
+
+  // Each stratum has its own random offset. With a shared one, interleaved chains could fall in
+  // step with the strata, and some would never be picked.
+  var rng = random.new(seed), picks = List<Int>(), next = 0
+  for stratum in 0..count {
+    target = (F64(stratum) + rng.float()) / F64(count) * totals[last]
+    while next < last and totals[next] <= target { next += 1 }
+    picks.push(candidates[next])
+  }
+
+  rng.shuffle(edit picks)
+  picks
+}
