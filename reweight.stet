@@ -5,6 +5,7 @@ pub module
 
 import math
 import ./densities
+import ./mixture
 import ./resampling
 import ./smoothing { are_weights, keeps_order }
 import ./summaries { Weighted }
@@ -15,6 +16,7 @@ pub type Estimate<T: Owned> = verdict.Estimate<T>
 pub type InputError = densities.InputError
 pub type Percent = summaries.Percent
 pub type Position = densities.Position
+pub type Run<T: Owned> = mixture.Run<T>
 pub type Tail = smoothing.Tail
 
 // The log density of a draw that can't happen, which is -infinity.
@@ -80,6 +82,23 @@ pub fn from_run<T: Owned>(
 
   densities.check_run(0, draws.size, log_old, log_new)
   weigh(draws, densities.ratios(log_old, log_new), options)
+}
+
+// Reweights the draws of several runs together. The sample has them in the order of the runs.
+pub fn from_runs<T: Owned>(take runs: List<Run<T>>, options: Options = Options {}) -> Sample<T>
+    fails InputError {
+  claim if succeeds {
+    identical(result.draws, (old runs).flat_map(run => run.draws))
+  }
+
+  claim if succeeds {
+    result.ignores_impossible((old runs).flat_map(run => run.log_new))
+  }
+
+  claim if succeeds { result.follows(options) }
+
+  mixed = mixture.combine(runs)
+  weigh(mixed.draws, densities.ratios(mixed.log_old, mixed.log_new), options)
 }
 
 // Estimates the mean of a quantity under the new assumptions. For a probability, make the quantity

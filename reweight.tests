@@ -184,3 +184,68 @@ test "resampling returns any number of the possible draws" {
 test "a heavy tail makes resampled draws unreliable" {
   expect normal_sample(4000, 4.0, 1.0).resample(10, 1) is :unreliable(_, :heavy_tail(_, _))
 }
+
+// Runs from normal distributions with these means, for a new one whose mean is 0.
+fn normal_runs(means: [F64], sizes: [Size], new_deviation: F64, seed: Int = 0) -> List<Run<F64>> {
+  List.filled_by(means.size, run => {
+    draws = normal_draws(sizes[run], means[run], seed * means.size + run)
+    log_old = means.map(mean => draws.map(x => log_normal(x, mean, 1.0)))
+    Run { draws, log_old, log_new: draws.map(x => log_normal(x, 0.0, new_deviation)) }
+  })
+}
+
+test "several runs are weighed by the mixture of their densities" (a: u8, b: u8, seed: Int) {
+  sizes: List<Size> = [Int(a), Int(b), 1]
+  means: List<F64> = [-1.0, 0.5, 2.0]
+  sample = from_runs(normal_runs(means, sizes, 1.5, seed % 1000))
+  plain = sample.draws.map(x => {
+    var mixed = 0.0
+    for run, mean in means { mixed += F64(sizes[run]) * log_normal(x, mean, 1.0).exp() }
+    log_normal(x, 0.0, 1.5).exp() / mixed
+  })
+
+  largest = plain.max() else panic("no draws")
+  expect sample.draws.size == sizes.sum()
+  for i, weight in sample.raw_weights { expect weight.is_near(plain[i] / largest, 1e-12) }
+}
+
+test "runs that each miss the new distribution can cover it together" {
+  runs = normal_runs([-2.5, 2.5], [2000, 6000], 1.0)
+  expect from_run(runs[0].draws, runs[0].log_old[0], runs[0].log_new).doubt is not none
+  sample = from_runs(runs)
+  expect sample.mean(x => x).trusted().is_near(0.0, 0.1)
+  expect sample.mean(x => x * x).trusted().is_near(1.0, 0.1)
+}
+
+test "a draw may be impossible under another run's assumptions" {
+  sample = from_runs<Int>([
+    Run {
+      draws: [1, 2],
+      log_old: [[0.0, 0.0], [impossible, impossible]],
+      log_new: [0.0, impossible],
+    },
+    Run { draws: [3], log_old: [[impossible], [0.0]], log_new: [0.0] },
+  ])
+
+  expect sample.draws == [1, 2, 3] and sample.weights[1] == 0.0
+  expect sample.weights[2].is_near(2.0 / 3.0, 1e-15)
+}
+
+test "a bad run is refused by its position" {
+  good = normal_runs([0.0, 1.0], [3, 3], 1.0)
+  last = Position { run: 1, draw: 2 }
+  var runs = copy good
+  runs[1].log_old[each(0, 1)][2] = each(F64.nan(), infinity)
+  expect from_runs(runs) fails :bad_old_density(last)
+  runs = good
+  runs[1].log_old[1][2] = impossible
+  expect from_runs(runs) fails :bad_old_density(last)
+  runs = good
+  runs[1].log_new[2] = F64.nan()
+  expect from_runs(runs) fails :bad_new_density(last)
+  runs = good
+  runs[1].log_old[0].push(0.0)
+  expect from_runs(runs) fails :wrong_count(1)
+  expect from_runs<F64>([good[0]]) fails :wrong_count(0)
+  expect from_runs<F64>([]) fails :no_draws
+}

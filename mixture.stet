@@ -1,0 +1,66 @@
+// Combines runs by treating all of their draws as coming from one mixture of their distributions,
+// which is Veach and Guibas's balance heuristic. A run that misses part of the new distribution
+// then does no harm, as long as another one covers it.
+import math
+import ./densities { InputError, Position }
+
+// One of several earlier runs.
+pub data Run<T: Owned> {
+  draws: List<T>,
+  // A list for each run, in the runs' order, so that log_old[k][i] is the log density of this run's
+  // draw i under run k's assumptions. Each must include its normalizing constant, apart from any
+  // that all of the runs share.
+  log_old: List<List<F64>>,
+  // Each draw's log density under the new assumptions. It may leave out a normalizing constant, as
+  // long as every run leaves out the same one.
+  log_new: List<F64>,
+}
+
+// The runs as if they were one.
+pub data Mixture<T: Owned> { draws: List<T>, log_old: List<F64>, log_new: List<F64> }
+
+pub fn combine<T: Owned>(take runs: List<Run<T>>) -> Mixture<T> fails InputError {
+  claim if succeeds {
+    identical(result.draws, (old runs).flat_map(run => run.draws))
+      and identical(result.log_new, (old runs).flat_map(run => run.log_new))
+      and result.log_new.size == result.draws.size
+  }
+
+  for index, run in runs { check(run, index, runs.size) }
+
+  log_sizes = runs.map(run => F64(run.draws.size).ln())
+  var log_old = List<F64>(), terms = List.filled(runs.size, 0.0)
+  for run in runs {
+    for draw in 0..run.draws.size {
+      for k in 0..terms.size { terms[k] = log_sizes[k] + run.log_old[k][draw] }
+      log_old.push(log_sum(terms))
+    }
+  }
+
+  var draws = List<T>(), log_new = List<F64>()
+  for run in take runs {
+    draws.append(run.draws)
+    log_new.append(run.log_new)
+  }
+
+  Mixture { draws, log_old, log_new }
+}
+
+fn check<T: Owned>(run: Run<T>, index: Int, run_count: Int) fails InputError {
+  if run.log_old.size != run_count or run.log_old.any(list => list.size != run.draws.size) {
+    fail :wrong_count(index)
+  }
+
+  densities.check_run(index, run.draws.size, run.log_old[index], run.log_new)
+  for list in run.log_old {
+    if list.find_where(value => not densities.is_log_density(value)) is some(draw) {
+      fail :bad_old_density(Position { run: index, draw })
+    }
+  }
+}
+
+// Adds numbers that are given as logs, of which at least one is finite, and returns the sum's log.
+fn log_sum(logs: [F64]) -> F64 {
+  largest = logs.max() else panic("a draw has a run")
+  largest + math.sum_of(logs, log => (log - largest).exp()).ln()
+}
