@@ -17,9 +17,23 @@ pub data Run<T: Owned> {
 }
 
 // The runs as if they were one.
-pub data Mixture<T: Owned> { draws: List<T>, log_old: List<F64>, log_new: List<F64> }
+pub data Mixture<T: Owned> {
+  draws: List<T>,
+  log_old: List<F64>,
+  log_new: List<F64>,
+  // A run whose log densities don't fit the draws, if there is one.
+  inconsistent_run: Int?,
+}
 
-pub fn combine<T: Owned>(take runs: List<Run<T>>) -> Mixture<T> fails InputError {
+// How many of all the draws the densities attribute to one run, and a bound on that count's
+// variance. If they're right, it's close to the number that the run really made. If a normalizing
+// constant was left out, it isn't, and the weights are wrong in a way that their tail doesn't show.
+data Attribution { count: F64 = 0.0, variance: F64 = 0.0 }
+
+// How many standard deviations from a run's size its attribution may be.
+const allowed_deviations = 5.0
+
+pub fn combine<T: Owned>(take runs: List<Run<T>>, efficiency: F64) -> Mixture<T> fails InputError {
   claim if succeeds {
     identical(result.draws, (old runs).flat_map(run => run.draws))
       and identical(result.log_new, (old runs).flat_map(run => run.log_new))
@@ -30,12 +44,17 @@ pub fn combine<T: Owned>(take runs: List<Run<T>>) -> Mixture<T> fails InputError
 
   log_sizes = runs.map(run => F64(run.draws.size).ln())
   var log_old = List<F64>(), terms = List.filled(runs.size, 0.0)
+  var attributions = List.filled(runs.size, Attribution {})
   for run in runs {
     for draw in 0..run.draws.size {
       for k in 0..terms.size { terms[k] = log_sizes[k] + run.log_old[k][draw] }
-      log_old.push(log_sum(terms))
+      log_mixed = log_sum(terms)
+      log_old.push(log_mixed)
+      for k, term in terms { attributions[k].add((term - log_mixed).exp()) }
     }
   }
+
+  inconsistent_run = find_inconsistent(attributions, runs.map(run => run.draws.size), efficiency)
 
   var draws = List<T>(), log_new = List<F64>()
   for run in take runs {
@@ -43,7 +62,7 @@ pub fn combine<T: Owned>(take runs: List<Run<T>>) -> Mixture<T> fails InputError
     log_new.append(run.log_new)
   }
 
-  Mixture { draws, log_old, log_new }
+  Mixture { draws, log_old, log_new, inconsistent_run }
 }
 
 fn check<T: Owned>(run: Run<T>, index: Int, run_count: Int) fails InputError {
@@ -57,6 +76,22 @@ fn check<T: Owned>(run: Run<T>, index: Int, run_count: Int) fails InputError {
       fail :bad_old_density(Position { run: index, draw })
     }
   }
+}
+
+// Counts a draw that came from the run with this probability.
+fn Attribution.add(edit self, probability: F64) {
+  @count += probability
+  @variance += probability * (1.0 - probability)
+}
+
+fn find_inconsistent(attributions: [Attribution], sizes: [Int], efficiency: F64) -> Int? {
+  for run, attribution in attributions {
+    // The 1 allows for a few stray draws where runs barely overlap.
+    deviation = ((attribution.variance + 1.0) / efficiency).sqrt()
+    if not attribution.count.is_near(F64(sizes[run]), allowed_deviations * deviation) { return run }
+  }
+
+  none
 }
 
 // Adds numbers that are given as logs, of which at least one is finite, and returns the sum's log.

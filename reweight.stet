@@ -81,7 +81,7 @@ pub fn from_run<T: Owned>(
   }
 
   densities.check_run(0, draws.size, log_old, log_new)
-  weigh(draws, densities.ratios(log_old, log_new), options)
+  weigh(draws, densities.ratios(log_old, log_new), none, options)
 }
 
 // Reweights the draws of several runs together. The sample has them in the order of the runs.
@@ -97,8 +97,9 @@ pub fn from_runs<T: Owned>(take runs: List<Run<T>>, options: Options = Options {
 
   claim if succeeds { result.follows(options) }
 
-  mixed = mixture.combine(runs)
-  weigh(mixed.draws, densities.ratios(mixed.log_old, mixed.log_new), options)
+  mixed = mixture.combine(runs, options.efficiency)
+  input_doubt = mixed.inconsistent_run.map(run => Doubt.inconsistent_run(run))
+  weigh(mixed.draws, densities.ratios(mixed.log_old, mixed.log_new), input_doubt, options)
 }
 
 // Estimates the mean of a quantity under the new assumptions. For a probability, make the quantity
@@ -160,6 +161,7 @@ fn Sample.weighted_values(
 fn weigh<T: Owned>(
   take draws: List<T>,
   take raw_weights: List<F64>,
+  input_doubt: Doubt?,
   options: Options,
 ) -> Sample<T> {
   proved require raw_weights.size == draws.size
@@ -170,6 +172,7 @@ fn weigh<T: Owned>(
   weighted_draws = raw_weights.count(weight => weight > 0.0)
   threshold = options.threshold else verdict.default_threshold(weighted_draws)
   doubt = verdict.judge(smoothed.tail, threshold, effective_size, options.min_effective_size)
+    else input_doubt
   Sample { draws, raw_weights, weights, tail: smoothed.tail, effective_size, threshold, doubt }
 }
 

@@ -249,3 +249,30 @@ test "a bad run is refused by its position" {
   expect from_runs<F64>([good[0]]) fails :wrong_count(0)
   expect from_runs<F64>([]) fails :no_draws
 }
+
+test "a run that lacks its normalizing constant makes estimates unreliable" {
+  constant = each(-300.0, -1.0, 1.0, 300.0)
+  var runs = normal_runs([-0.5, 0.5], [1000, 2000], 1.0)
+  for edit run in runs {
+    run.log_old[1] = run.log_old[1].map(value => value + constant)
+  }
+
+  expect from_runs(runs).mean(x => x) is :unreliable(_, :inconsistent_run(_))
+}
+
+test "a constant that every run leaves out does no harm" {
+  var runs = normal_runs([-0.5, 0.5], [1000, 2000], 1.0)
+  for edit run in runs {
+    run.log_old = run.log_old.map(list => list.map(value => value - 300.0))
+  }
+
+  expect from_runs(runs).mean(x => x).trusted().is_near(0.0, 0.1)
+}
+
+test "correct runs are consistent, however much they overlap" {
+  distance = each(0.0, 1.0, 3.0, 6.0, 100.0)
+  for seed in 0..40 {
+    runs = normal_runs([0.0, distance, -distance], [300, 100, 10], 1.0, seed)
+    expect mixture.combine(runs, 1.0).inconsistent_run is none
+  }
+}

@@ -9,6 +9,8 @@ pub type Doubt =
   | unknown_tail
   // The effective sample size, and then the minimum that it's below.
   | few_effective_draws(F64, F64)
+  // This run's draws don't fit the old log densities. Some run's may lack a normalizing constant.
+  | inconsistent_run(Int)
 
 Doubt is Shown {
   fn text(self) -> Text {
@@ -17,6 +19,8 @@ Doubt is Shown {
       :unknown_tail => "there are too few draws in the weights' tail to judge it"
       :few_effective_draws(size, minimum) =>
         "the effective sample size is {size.to_fixed(1)}, and min_effective_size is {minimum}"
+      :inconsistent_run(run) =>
+        "run {run} doesn't fit the old log densities, which may lack their normalizing constants"
     }
   }
 }
