@@ -1,0 +1,19 @@
+import math
+import system { FakeLog, FakeStdout }
+
+test "reweighting gives what simulating again would" {
+  quiet = simulate_days(4.0, 1)
+  sample = reweight.from_run(quiet, log_densities(quiet, 4.0), log_densities(quiet, 4.5))
+  again = simulate_days(4.5, 9)
+  direct = math.sum_of(again, day => day.longest_wait_minutes) / F64(again.size)
+  expect sample.mean(day => day.longest_wait_minutes).trusted().is_near(direct, 2.0)
+}
+
+test "a busy day is out of reach until a second run is added" {
+  var stdout = FakeStdout.new()
+  code = with Console = edit stdout, Log = FakeLog.new() { main() }
+  expect code == 0
+  printed = stdout.out.utf8_lossy()
+  expect printed.contains("7 patients an hour, from a run at 4\n  can't say")
+  expect printed.contains("from runs at 4 and 8\n  longest wait: mean 237 min")
+}
