@@ -1,0 +1,39 @@
+// Runs millions of draws through every call, and prints how long each took.
+import math
+import random
+import reweight { Run }
+
+const run_size = 1_000_000
+const run_means: List<F64> = [-1.0, 0.0, 1.0]
+const new_mean = 1.5
+
+fn log_densities(draws: [F64], mean: F64) -> List<F64> { draws.map(x => -0.5 * (x - mean).powi(2)) }
+
+fn timed<T: Owned, E>(name: Str, work: fn() -> T fails E) -> T fails E {
+  start = Clock.monotonic()
+  value = work()
+  Console.print("{name}: {(Clock.monotonic() - start).ms()} ms")
+  value
+}
+
+fn main() {
+  var rng = random.new(1)
+  runs = run_means.map(mean => {
+    draws = List.filled_by(run_size, _ => mean + rng.normal())
+    log_old = run_means.map(other => log_densities(draws, other))
+    Run { draws, log_old, log_new: log_densities(draws, new_mean) }
+  })
+
+  one = timed(
+    "from_run",
+    () => reweight.from_run(runs[2].draws, runs[2].log_old[2], runs[2].log_new),
+  )
+  sample = timed("from_runs", () => reweight.from_runs(runs))
+  mean = timed("mean", () => sample.mean(x => x).trusted())
+  median = timed("percentile", () => sample.percentile(50.0, x => x).trusted())
+  draws = timed("resample", () => sample.resample(run_size, 1).trusted())
+
+  for estimate in [one.mean(x => x).trusted(), mean, median, math.sum(draws) / F64(run_size)] {
+    if not estimate.is_near(new_mean, 0.01) { panic("{estimate} should be near {new_mean}") }
+  }
+}
