@@ -80,6 +80,8 @@ pub fn from_run<T: Owned>(
     identical(result.draws, old draws) and result.ignores_impossible(log_new)
   }
 
+  claim if succeeds { result.follows(options) }
+
   densities.check_run(0, draws.size, log_old, log_new)
   weigh(draws, densities.ratios(log_old, log_new), none, options)
 }
