@@ -9,8 +9,24 @@
 
 ## Rules that must always hold
 1. Smoothing never reverses the order of two weights.
-2. A draw that is impossible under the new assumptions gets no weight, and affects no answer.
+2. A draw that is impossible under the new assumptions gets no weight, and its value is in no answer.
 3. A tail heavier than the threshold marks every estimate unreliable.
 4. Resampling returns exactly the requested number of original draws.
-5. An answer that rests on a handful of draws is never called reliable.
+5. An answer that rests on a handful of draws is never called reliable, unless the caller lowers the
+   minimum effective size.
 6. Input that makes no sense is refused with its position, and never turns into a number.
+
+## Other rules
+- A log density of NaN or +infinity is refused. So is -infinity under the draw's own run, which
+  couldn't have produced it, even if the new assumptions rule that draw out too.
+- A draw whose weight is too small for a float, under about e^-745 of the largest, counts as having none.
+- A quantity isn't called for a draw that has no weight. For any other draw, NaN fails a mean or a
+  percentile, and an infinity fails a mean.
+- The tail is the largest min(n/5, 3 sqrt(n/efficiency)) weights, rounded up, of the n draws that have
+  weight, less any that tie with the next one down. With fewer than five it isn't fitted.
+- Weights within 1.5 parts in 10^8 count as tied. Tied weights in the tail get one smoothed weight.
+  They're spread out for the fit, so with ties the shape differs from the published method's.
+- If the tail's weights are all equal, as when nothing changed, it's `:flat`, and isn't heavy.
+- A heavy tail is still smoothed, unless it's too wide to fit in floats. Its shape is then infinity.
+- If there are several reasons for doubt, the first in README.md's table is given.
+- A run may be empty, as long as another isn't.
