@@ -61,6 +61,7 @@ by itself.
 | `:heavy_tail` | The tail's shape is above the threshold, which is min(0.7, 1 - 1/log10(n)) for n draws that have weight. |
 | `:unknown_tail` | Too few draws are in the tail to fit it. |
 | `:few_effective_draws` | The effective sample size is under 100. |
+| `:dominant_draws` | It was under 100 before smoothing, which hid a few draws that had much of the weight. |
 | `:inconsistent_run` | Several runs' old densities don't fit their draws, as when a constant is missing. A small error, or one between runs that don't overlap, isn't seen. |
 
 Both constructors take `Options`, with `threshold`, `min_effective_size`, and the `efficiency` of a
@@ -82,7 +83,7 @@ draw, and only tested with others.
 - `from_run` fails exactly when the lists differ in size, a log density is invalid, or no draw is possible.
 
 The numbers themselves are only tested: the raw weights, the fit, the smoothed values, means,
-percentiles, how often a draw is resampled, and the checks on several runs. The tests use known
+percentiles, how often a draw is resampled, and the last two reasons for doubt. The tests use known
 distributions, plain versions of the formulas and a repeated simulation. They don't compare with
 another implementation. A percent outside 0 to 100, a negative count or an invalid option is the
 caller's mistake, and panics.

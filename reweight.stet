@@ -171,9 +171,11 @@ fn weigh<T: Owned>(
   smoothed = smoothing.smooth(raw_weights, options.efficiency)
   weights = normalized(smoothed.weights)
   effective_size = options.efficiency * effective_count(smoothed.weights)
+  raw_effective_size = options.efficiency * effective_count(raw_weights)
   weighted_draws = raw_weights.count(weight => weight > 0.0)
   threshold = options.threshold else verdict.default_threshold(weighted_draws)
   doubt = verdict.judge(smoothed.tail, threshold, effective_size, options.min_effective_size)
+    else verdict.judge_unsmoothed(raw_effective_size, options.min_effective_size)
     else input_doubt
   Sample { draws, raw_weights, weights, tail: smoothed.tail, effective_size, threshold, doubt }
 }

@@ -276,3 +276,14 @@ test "correct runs are consistent, however much they overlap" {
     expect mixture.combine(runs, 1.0).inconsistent_run is none
   }
 }
+
+test "smoothing can't hide a draw that has most of the weight" {
+  // The new assumptions favor a region that only one draw reached, and the rest of the tail is
+  // light.
+  draws = normal_draws(20_000, 0.0, 1)
+  var log_new = draws.map(x => 0.3 * x)
+  log_new[0] = 12.0
+  sample = from_run(draws, List.filled(draws.size, 0.0), log_new)
+  expect sample.effective_size > 10_000.0
+  expect sample.doubt is some(:dominant_draws(_, _))
+}

@@ -9,6 +9,8 @@ pub type Doubt =
   | unknown_tail
   // The effective sample size, and then the minimum that it's below.
   | few_effective_draws(F64, F64)
+  // The effective sample size before smoothing, and then the minimum that it's below.
+  | dominant_draws(F64, F64)
   // This run's draws don't fit the old log densities. Some run's may lack a normalizing constant.
   | inconsistent_run(Int)
 
@@ -19,6 +21,8 @@ Doubt is Shown {
       :unknown_tail => "there are too few draws in the weights' tail to judge it"
       :few_effective_draws(size, minimum) =>
         "the effective sample size is {size.to_fixed(1)}, and min_effective_size is {minimum}"
+      :dominant_draws(size, minimum) =>
+        "before smoothing the effective sample size is {size.to_fixed(1)}, which is under {minimum}"
       :inconsistent_run(run) =>
         "run {run} doesn't fit the old log densities, which may lack their normalizing constants"
     }
@@ -72,5 +76,15 @@ pub fn judge(tail: Tail, threshold: F64, effective_size: F64, min_effective_size
     :pareto(_) | :flat if effective_size < min_effective_size =>
       :few_effective_draws(effective_size, min_effective_size)
     :pareto(_) | :flat => none
+  }
+}
+
+// A lone outlier barely changes the fitted shape, so smoothing removes it, even if it has most of
+// the weight. It may be the only sign of a region that matters under the new assumptions.
+pub fn judge_unsmoothed(effective_size: F64, min_effective_size: F64) -> Doubt? {
+  if effective_size < min_effective_size {
+    :dominant_draws(effective_size, min_effective_size)
+  } else {
+    none
   }
 }

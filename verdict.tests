@@ -21,3 +21,12 @@ test "an unreliable answer has to be asked for by name" {
 }
 
 expect "{Doubt.heavy_tail(F64.infinity(), 0.7)}".ends_with("and the threshold is 0.70")
+
+test "each doubt explains itself" {
+  expect "{Doubt.unknown_tail}".contains("too few draws")
+  expect "{Doubt.few_effective_draws(7.04, 100.0)}".contains(
+    "is 7.0, and min_effective_size is 100"
+  )
+  expect "{Doubt.dominant_draws(1.3, 100.0)}".contains("is 1.3, which is under 100")
+  expect "{Doubt.inconsistent_run(2)}".starts_with("run 2 doesn't fit")
+}
