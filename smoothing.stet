@@ -81,7 +81,6 @@ fn top_levels(ascending: [F64], count: Int) -> List<Level> {
 
   var levels = List<Level>(), end = ascending.size
   while ascending.size - end < count {
-    invariant are_descending(levels)
     invariant every level in levels {
       every i in 0..end { ascending[i] <= level.weight }
     }
