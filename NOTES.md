@@ -6,6 +6,9 @@
 - **What does the user know of several earlier runs?** The package asks for each draw's log density
   under every run's assumptions, with their normalizing constants. It doesn't estimate those.
 - **Is resampling with replacement?** Yes, since nothing else can return any number that's requested.
+- **Can a draw be worth more than an independent one?** Not here, since rule 5 would fail. A chain's
+  `efficiency` can really be a little above 1, so up to 10 counts as 1. More than that is refused, as
+  it's likely an effective size that wasn't divided by the chain's length.
 
 ## Rules that must always hold
 1. Smoothing never reverses the order of two weights.

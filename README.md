@@ -65,7 +65,8 @@ by itself.
 | `:inconsistent_run` | Several runs' old densities don't fit their draws, as when a constant is missing. A small error, or one between runs that don't overlap, isn't seen. |
 
 Both constructors take `Options`, with `threshold`, `min_effective_size`, and the `efficiency` of a
-Markov chain's correlated draws.
+Markov chain's correlated draws. That's its effective sample size divided by its length. Above 1 it
+counts as 1, and above 10 it's invalid.
 
 The verdict judges the weights, and it's a statistical test that can be wrong. It can't see outcomes
 that the old assumptions never produce. Nor does it judge your question: a very rare event, or the

@@ -23,11 +23,14 @@ pub type Tail = smoothing.Tail
 pub const impossible: F64 = densities.impossible
 
 pub type Limit = F64 where not it.is_nan()
-pub type Efficiency = F64 where it > 0.0 and it.is_finite()
+
+// The usual estimates of a chain's efficiency are at most log10 of its length. A number above 10 is
+// likely an effective size that wasn't divided by the length, and would hide how poor the chain is.
+pub type Efficiency = F64 where 0.0 < it <= 10.0
 
 pub data Options {
   // How many independent draws each draw is worth. For a Markov chain, pass its effective sample
-  // size over its length.
+  // size over its length. Anything above 1 counts as 1.
   efficiency: Efficiency = 1.0,
   // The heaviest tail shape to trust. By default it's 0.7, or less with under 2,155 weighted draws.
   threshold: Limit? = none,
@@ -35,6 +38,10 @@ pub data Options {
   // 100, answers that are far off often pass as reliable.
   min_effective_size: Limit = 100.0,
 }
+
+// A chain can beat independent draws at estimating some means, but that's no help once a few of its
+// draws have all of the weight.
+fn Options.draw_worth(self) -> F64 { min(@efficiency, 1.0) }
 
 // The quantity that was asked about has no usable value for this draw, counting from 0.
 pub data InvalidValue { draw: Int }
@@ -99,7 +106,7 @@ pub fn from_runs<T: Owned>(take runs: List<Run<T>>, options: Options = Options {
 
   claim if succeeds { result.follows(options) }
 
-  mixed = mixture.combine(runs, options.efficiency)
+  mixed = mixture.combine(runs, options.draw_worth())
   input_doubt = mixed.inconsistent_run.map(run => Doubt.inconsistent_run(run))
   weigh(mixed.draws, densities.ratios(mixed.log_old, mixed.log_new), input_doubt, options)
 }
@@ -168,10 +175,10 @@ fn weigh<T: Owned>(
 ) -> Sample<T> {
   proved require raw_weights.size == draws.size
 
-  smoothed = smoothing.smooth(raw_weights, options.efficiency)
+  smoothed = smoothing.smooth(raw_weights, options.draw_worth())
   weights = normalized(smoothed.weights)
-  effective_size = options.efficiency * effective_count(smoothed.weights)
-  raw_effective_size = options.efficiency * effective_count(raw_weights)
+  effective_size = options.draw_worth() * effective_count(smoothed.weights)
+  raw_effective_size = options.draw_worth() * effective_count(raw_weights)
   weighted_draws = raw_weights.count(weight => weight > 0.0)
   threshold = options.threshold else verdict.default_threshold(weighted_draws)
   doubt = verdict.judge(smoothed.tail, threshold, effective_size, options.min_effective_size)

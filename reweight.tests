@@ -287,3 +287,21 @@ test "smoothing can't hide a draw that has most of the weight" {
   expect sample.effective_size > 10_000.0
   expect sample.doubt is some(:dominant_draws(_, _))
 }
+
+// Weighs draws whose old log densities are all 0. Each draw is its own position.
+fn weighed(log_new: [F64], options: Options = Options {}) -> Sample<Int> {
+  from_run(List.filled_by(log_new.size, i => i), List.filled(log_new.size, 0.0), log_new, options)
+}
+
+test "no efficiency makes a draw count for more than one" {
+  handful = each(6, 12, 99)
+  log_new = List.filled(handful, 0.0) + List.filled(4000 - handful, -50.0)
+  sample = weighed(log_new, Options { efficiency: each(1.0, 1.5, 10.0) })
+  expect sample.doubt == :few_effective_draws(F64(handful), 100.0)
+}
+
+test "a chain's effective size isn't taken for its efficiency" {
+  for bad in [20.0, 400.0, 10.01, 0.0, -1.0, infinity, F64.nan()] {
+    expect Efficiency.of(bad) is none
+  }
+}
