@@ -16,9 +16,8 @@ pub data Run<T: Owned> {
   log_new: List<F64>,
 }
 
-// The runs as if they were one.
-pub data Mixture<T: Owned> {
-  draws: List<T>,
+// The runs' log densities as if they were one run's.
+pub data Mixture {
   log_old: List<F64>,
   log_new: List<F64>,
   // A run whose log densities don't fit the draws, if there is one.
@@ -33,14 +32,19 @@ data Attribution { count: F64 = 0.0, variance: F64 = 0.0 }
 // How many standard deviations from a run's size its attribution may be.
 const allowed_deviations = 5.0
 
-pub fn combine<T: Owned>(take runs: List<Run<T>>, efficiency: F64) -> Mixture<T> fails InputError {
+pub fn combine<T: Owned>(runs: [Run<T>], efficiency: F64) -> Mixture fails InputError {
   claim if succeeds {
-    identical(result.draws, (old runs).flat_map(run => run.draws))
-      and identical(result.log_new, (old runs).flat_map(run => run.log_new))
-      and result.log_new.size == result.draws.size
+    identical(result.log_new, runs.flat_map(run => run.log_new))
+      and result.log_new.size == runs.flat_map(run => run.draws).size
   }
 
-  for index, run in runs { check(run, index, runs.size) }
+  for index, run in runs {
+    invariant every k in 0..index { runs[k].log_new.size == runs[k].draws.size }
+
+    check(run, index, runs.size)
+  }
+
+  proof one_density_per_draw(runs)
 
   log_sizes = runs.map(run => F64(run.draws.size).ln())
   var log_old = List<F64>(), terms = List.filled(runs.size, 0.0)
@@ -55,14 +59,15 @@ pub fn combine<T: Owned>(take runs: List<Run<T>>, efficiency: F64) -> Mixture<T>
   }
 
   inconsistent_run = find_inconsistent(attributions, runs.map(run => run.draws.size), efficiency)
+  Mixture { log_old, log_new: runs.flat_map(run => run.log_new), inconsistent_run }
+}
 
-  var draws = List<T>(), log_new = List<F64>()
-  for run in take runs {
-    draws.append(run.draws)
-    log_new.append(run.log_new)
-  }
+pub fn join_draws<T: Owned>(take runs: List<Run<T>>) -> List<T> {
+  claim identical(result, (old runs).flat_map(run => run.draws))
 
-  Mixture { draws, log_old, log_new, inconsistent_run }
+  var draws = List<T>()
+  for run in take runs { draws.append(run.draws) }
+  draws
 }
 
 fn check<T: Owned>(run: Run<T>, index: Int, run_count: Int) fails InputError {
@@ -98,4 +103,11 @@ fn find_inconsistent(attributions: [Attribution], sizes: [Int], efficiency: F64)
 fn log_sum(logs: [F64]) -> F64 {
   largest = logs.max() else panic("a draw has a run")
   largest + math.sum_of(logs, log => (log - largest).exp()).ln()
+}
+
+proof fn one_density_per_draw<T: Owned>(runs: [Run<T>]) {
+  require every run in runs { run.log_new.size == run.draws.size }
+  claim runs.flat_map(run => run.log_new).size == runs.flat_map(run => run.draws).size
+
+  if runs.size > 0 { one_density_per_draw(runs[..runs.size - 1]) }
 }

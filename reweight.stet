@@ -87,7 +87,7 @@ pub fn from_run<T: Owned>(
     identical(result.draws, old draws) and result.ignores_impossible(log_new)
   }
 
-  claim if succeeds { result.follows(options) }
+  claim if succeeds { result.follows(options, none) }
 
   densities.check_run(0, draws.size, log_old, log_new)
   weigh(draws, densities.ratios(log_old, log_new), none, options)
@@ -104,11 +104,14 @@ pub fn from_runs<T: Owned>(take runs: List<Run<T>>, options: Options = Options {
     result.ignores_impossible((old runs).flat_map(run => run.log_new))
   }
 
-  claim if succeeds { result.follows(options) }
+  claim if succeeds and mixture.combine(old runs, min(options.efficiency, 1.0)) returns mixed {
+    result.follows(options, mixed.inconsistent_run.map(run => Doubt.inconsistent_run(run)))
+  }
 
   mixed = mixture.combine(runs, options.draw_worth())
   input_doubt = mixed.inconsistent_run.map(run => Doubt.inconsistent_run(run))
-  weigh(mixed.draws, densities.ratios(mixed.log_old, mixed.log_new), input_doubt, options)
+  raw_weights = densities.ratios(mixed.log_old, mixed.log_new)
+  weigh(mixture.join_draws(runs), raw_weights, input_doubt, options)
 }
 
 // Estimates the mean of a quantity under the new assumptions. For a probability, make the quantity
@@ -212,10 +215,26 @@ pub spec fn Sample.ignores_impossible(self, log_new: [F64]) -> Bool {
   }
 }
 
-// The sample was judged by the limits that the caller chose.
-pub spec fn Sample.follows(self, options: Options) -> Bool {
-  (if options.threshold is some(chosen) { @threshold == chosen } else { @threshold <= 0.7 })
-    and (if @tail is :too_short or @effective_size < options.min_effective_size {
-      @doubt is not none
+// The tail, the weights and the effective size are those of the raw weights, and the sample was
+// judged by the limits that the caller chose. `input_doubt` is what was wrong with its runs.
+pub spec fn Sample.follows(self, options: Options, input_doubt: Doubt?) -> Bool {
+  worth = if options.efficiency < 1.0 { options.efficiency } else { 1.0 }
+  smoothed = smoothing.smooth(@raw_weights, worth)
+  raw_size = worth * effective_count(@raw_weights)
+  minimum = options.min_effective_size
+  identical(@tail, smoothed.tail)
+    and identical(@weights, normalized(smoothed.weights))
+    and identical(@effective_size, worth * effective_count(smoothed.weights))
+    and (if options.threshold is some(chosen) { @threshold == chosen } else { @threshold <= 0.7 })
+    and (if @tail is :pareto(shape) and shape > @threshold {
+      @doubt is some(:heavy_tail(_, _))
+    } else if @tail is :too_short {
+      @doubt is some(:unknown_tail)
+    } else if @effective_size < minimum {
+      @doubt is some(:few_effective_draws(_, _))
+    } else if raw_size < minimum {
+      @doubt is some(:dominant_draws(_, _))
+    } else {
+      identical(@doubt, input_doubt)
     })
 }

@@ -305,3 +305,58 @@ test "a chain's effective size isn't taken for its efficiency" {
     expect Efficiency.of(bad) is none
   }
 }
+
+test "a less efficient chain has a longer tail" {
+  // The 190 largest weights are equal. At a quarter of the efficiency, the tail has 380.
+  log_new = List.filled_by(4000, i => if i < 190 { 0.0 } else { -F64(i) / 4000.0 })
+  expect weighed(log_new).tail == :flat
+  sample = weighed(log_new, Options { efficiency: 0.25 })
+  expect sample.tail is :pareto(_)
+  expect sample.tail == smoothing.smooth(sample.raw_weights, 0.25).tail
+}
+
+test "the size before smoothing is judged by the caller's efficiency and minimum" {
+  var log_new = normal_draws(20_000, 0.0, 1).map(x => 0.3 * x)
+  log_new[0] = 7.0
+  ratios = log_new.map(value => value.exp())
+  raw_size = math.sum(ratios).powi(2) / math.dot(ratios, ratios)
+  expect 300.0 < raw_size < 400.0
+
+  // These minimums are on both sides of the default.
+  efficiency = each(1.0, 0.25)
+  size = efficiency * raw_size
+  expect weighed(log_new, Options { efficiency, min_effective_size: size - 0.01 }).doubt is none
+  strict = Options { efficiency, min_effective_size: size + 0.01 }
+  expect weighed(log_new, strict).doubt is some(:dominant_draws(reported, minimum))
+    and reported.is_near(size, 1e-6)
+    and minimum == strict.min_effective_size
+}
+
+test "by default it takes 100 draws" {
+  expect weighed(List.filled(100, 0.0)).doubt is none
+  expect weighed(List.filled(99, 0.0)).doubt == :few_effective_draws(99.0, 100.0)
+  expect weighed(List.filled(99, 0.0), Options { min_effective_size: 99.0 }).doubt is none
+}
+
+// Some draws that have the same log density under the new assumptions, give or take `spread`.
+data Cluster { count: u8, height: i8, spread: u8 }
+
+test "a reliable answer never has half of its weight on 24 draws" (
+  clusters: List<Cluster>,
+  efficiency: Efficiency,
+  seed: Int,
+) {
+  var rng = random.new(seed), log_new = List.filled(300, 0.0)
+  for cluster in clusters.first_items(4) {
+    for _ in 0..Int(cluster.count) {
+      log_new.push(F64(cluster.height) / 8.0 + F64(cluster.spread) / 32.0 * rng.float())
+    }
+  }
+
+  // Not even a caller who trusts any tail.
+  sample = weighed(log_new, Options { efficiency, threshold: infinity })
+  if sample.doubt is not none { return }
+  for weights in [sample.raw_weights, sample.weights] {
+    expect math.sum(weights.sorted().last_items(24)) < 0.5 * math.sum(weights)
+  }
+}
