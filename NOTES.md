@@ -32,4 +32,7 @@
 - If the tail's weights are all equal, as when nothing changed, it's `:flat`, and isn't heavy.
 - A heavy tail is still smoothed, unless it's too wide to fit in floats. Its shape is then infinity.
 - If there are several reasons for doubt, the first in README.md's table is given.
+- A run is inconsistent if the number of draws that the old densities attribute to it is over five
+  standard deviations from its size. Those are wider at a lower efficiency. The doubt names the first
+  such run, which may only overlap the one that lacks its constant.
 - A run may be empty, as long as another isn't.

@@ -360,3 +360,47 @@ test "a reliable answer never has half of its weight on 24 draws" (
     expect math.sum(weights.sorted().last_items(24)) < 0.5 * math.sum(weights)
   }
 }
+
+// Two runs of 2,000 draws, whose densities say that any draw is the first run's with probability
+// `share`. Only 0.5 would fit.
+fn lopsided_runs(share: F64) -> List<Run<F64>> {
+  zeros = List.filled(2000, 0.0)
+  log_old = [share, 1.0 - share].map(density => List.filled(2000, density.ln()))
+  List.filled(2, Run { draws: zeros, log_old, log_new: zeros })
+}
+
+test "a run may be five deviations from its size, which are wider for a chain" {
+  // The first run's count is 4000 * share, and at an efficiency of 1 its deviation is about 31.5.
+  (efficiency, deviation) = each((1.0, 31.5), (0.25, 62.5), (4.0, 31.5))
+  step = each(-1.0, 1.0) * deviation / 4000.0
+  expect from_runs(lopsided_runs(0.5 + 4.9 * step), Options { efficiency }).doubt is none
+  expect from_runs(lopsided_runs(0.5 + 5.1 * step), Options { efficiency }).doubt
+    == :inconsistent_run(0)
+}
+
+test "runs that barely overlap may have five stray draws" {
+  for strays in [4, 6] {
+    var runs = normal_runs([0.0, 100.0], [500, 500], 1.0)
+    for draw in 0..strays { runs[0].log_old[1][draw] = 100.0 }
+    expect (mixture.combine(runs, 1.0).inconsistent_run is none) == (strays == 4)
+  }
+}
+
+test "the doubt names the first run that doesn't fit" {
+  // The last two runs overlap, and one lacks its constant. Those before them are far away.
+  sound = each(0, 1, 2)
+  means = List.filled_by(sound, i => 100.0 * F64(i + 1)) + [-0.5, 0.5]
+  var runs = normal_runs(means, List.filled(means.size, 1000), 1.0)
+  for edit run in runs {
+    run.log_old[sound + 1] = run.log_old[sound + 1].map(value => value + 1.0)
+  }
+
+  expect from_runs(runs).doubt == :inconsistent_run(sound)
+}
+
+test "several runs are judged by the caller's limits, before their own doubt" {
+  runs = lopsided_runs(0.9)
+  expect from_runs(runs).doubt == :inconsistent_run(0)
+  expect from_runs(runs, Options { efficiency: 0.5, min_effective_size: 2001.0 }).doubt
+    == :few_effective_draws(2000.0, 2001.0)
+}
