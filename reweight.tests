@@ -404,3 +404,10 @@ test "several runs are judged by the caller's limits, before their own doubt" {
   expect from_runs(runs, Options { efficiency: 0.5, min_effective_size: 2001.0 }).doubt
     == :few_effective_draws(2000.0, 2001.0)
 }
+
+test "a very heavy tail has the shape that the published formulas give" {
+  // The true shape is 12, which is beyond their grid of candidates.
+  log_new = List.filled_by(10_000, i => -12.0 * (F64(i) + 0.5).ln())
+  sample = weighed(log_new, Options { threshold: 9.0 })
+  expect sample.doubt is some(:heavy_tail(shape, _)) and shape.is_near(9.65203031027056, 1e-9)
+}

@@ -40,7 +40,7 @@ fn plain_smooth(raw: [F64]) -> (List<F64>, F64) {
 }
 
 test "without ties it agrees with the published method" (seed: Int, extra: u8) {
-  raw = pareto_weights(21 + 2 * Int(extra), each(0.2, 0.7, 2.0), seed)
+  raw = pareto_weights(21 + 2 * Int(extra), each(0.2, 0.7, 2.0, 9.0), seed)
   (weights, shape) = plain_smooth(raw)
   expect shape_of(raw).is_near(shape, 1e-9)
   for i, weight in smooth(raw, 1.0).weights { expect weight.is_near(weights[i], 1e-9 * weight) }
@@ -100,4 +100,49 @@ test "a tail of fewer than five is left alone" {
 test "a tail that's too wide to fit is infinitely heavy" {
   raw = List.filled_by(100, i => if i == 0 { 1.0 } else { F64(i) * 1e-320 })
   expect smooth(raw, 1.0) == Smoothed { weights: raw, tail: :pareto(F64.infinity()) }
+}
+
+test "a tail of just two or three different weights is fitted" {
+  // Each level has a tenth of the draws of the one below, and twenty times its weight.
+  var raw = List.filled(4000, 1.0) + List.filled(100, 20.0) + List.filled(10, 400.0)
+  if each(2, 3) == 3 { raw.push(8000.0) }
+  expect shape_of(relative(raw)) > 0.7
+}
+
+test "five weights are enough for a tail" {
+  rest = List.filled(500, 0.001)
+  expect smooth(rest + List.filled(5, 1.0), 1.0).tail == :flat
+  expect smooth(rest + [0.2, 0.4, 0.6, 0.8, 1.0], 1.0).tail is :pareto(_)
+  expect smooth(rest + [0.4, 0.6, 0.8, 1.0], 1.0).tail == :too_short
+  expect smooth(rest + [1.0], 1.0).tail == :too_short
+}
+
+test "weights tie within 1.5 parts in 10^8" {
+  gap = each(1.4e-8, 1.6e-8)
+  raw = [1.0] + List.filled(500, 1.0 - gap)
+  expect smooth(raw, 1.0).tail == if gap < 1.5e-8 { Tail.flat } else { Tail.too_short }
+}
+
+test "ties are spread evenly, to halfway toward their neighbors" {
+  levels = [
+    Level { weight: 1.0, count: 2 },
+    Level { weight: 0.5, count: 4 },
+    Level { weight: 0.25, count: 2 },
+  ]
+
+  expect spread_ties(levels) == [0.3125, 0.40625, 0.46875, 0.5625, 0.6875, 0.875, 1.0]
+}
+
+test "tied weights share the mean of their quantiles" {
+  levels = [
+    Level { weight: 1.0, count: 1 },
+    Level { weight: 0.5, count: 3 },
+    Level { weight: 0.25, count: 9 },
+  ]
+
+  // This curve is uniform from 0 to 0.8.
+  expected = expected_weights(levels, 4, Pareto { shape: -1.0, scale: 0.8 }, 0.25)
+  expect expected.size == 2
+    and expected[0].is_near(0.95, 1e-15)
+    and expected[1].is_near(0.55, 1e-15)
 }
