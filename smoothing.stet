@@ -40,21 +40,63 @@ spec fn are_descending(levels: [Level]) -> Bool {
   }
 }
 
+spec fn is_tied(weight: F64, larger: F64) -> Bool { weight >= larger * (1.0 - 1.5e-8) }
+
+// The levels divide up the largest weights, each with all of the rest that tie with its first.
+spec fn are_levels_of(levels: [Level], ascending: [F64]) -> Bool {
+  every i in 0..levels.size {
+    end = ascending.size - levels[..i].sum(level => level.count)
+    start = end - levels[i].count
+    0 <= start < end <= ascending.size
+      and levels[i].weight == ascending[end - 1]
+      and is_tied(ascending[start], levels[i].weight)
+      and (start == 0 or not is_tied(ascending[start - 1], levels[i].weight))
+  }
+}
+
+// What a tail says about the `size` largest weights.
+spec fn describes(tail: Tail, ascending: [F64], size: Int) -> Bool {
+  if size < 5 { return tail is :too_short }
+  if size >= ascending.size { return false }
+  largest = ascending[ascending.size - 1]
+  fifth = ascending[ascending.size - 5]
+  cutoff = ascending[ascending.size - size - 1]
+  match tail {
+    :too_short => is_tied(cutoff, fifth) and not is_tied(cutoff, largest)
+    :flat => is_tied(fifth, largest) and every i in ascending.size - size..ascending.size {
+      is_tied(ascending[i], largest) or is_tied(cutoff, ascending[i])
+    }
+    :pareto(shape) => not is_tied(cutoff, largest)
+      and shape == fitted_shape(spread_ties(top_levels(ascending, size + 1)))
+  }
+}
+
+// The shape of the curve that fits how far the rest of these weights exceed the first.
+spec fn fitted_shape(weights: [F64]) -> F64 {
+  curve = pareto.fit(weights[1..].map(weight => weight - weights[0])) else return F64.infinity()
+  curve.shape
+}
+
 // Smooths weights from 0 to 1. `efficiency` is how many independent draws each draw is worth.
 pub fn smooth(raw: [F64], efficiency: F64) -> Smoothed {
   require raw.all(weight => 0.0 <= weight <= 1.0)
   claim keeps_order(raw, result.weights)
   claim are_weights(result.weights)
   claim every i in 0..raw.size { (result.weights[i] == 0.0) == (raw[i] == 0.0) }
+  claim describes(
+    result.tail,
+    positive_ascending(raw),
+    tail_size(positive_ascending(raw).size, efficiency),
+  )
 
-  var ascending = raw.filter(weight => weight > 0.0)
-  ascending.sort()
+  ascending = positive_ascending(raw)
   wanted = tail_size(ascending.size, efficiency)
   if wanted < shortest_tail { return Smoothed { weights: raw, tail: :too_short } }
 
   // The last level is the cutoff, and those before it are the tail.
   levels = top_levels(ascending, wanted + 1)
   size = levels[..levels.size - 1].sum(level => level.count)
+  proof ends_of_levels(levels, ascending, wanted)
   if 0 < size < shortest_tail { return Smoothed { weights: raw, tail: :too_short } }
   if levels.size <= 2 { return Smoothed { weights: raw, tail: :flat } }
 
@@ -67,6 +109,15 @@ pub fn smooth(raw: [F64], efficiency: F64) -> Smoothed {
   Smoothed { weights: replace_tail(raw, levels, expected), tail: :pareto(curve.shape) }
 }
 
+fn positive_ascending(raw: [F64]) -> List<F64> {
+  claim is_permutation(result, raw.filter(weight => weight > 0.0))
+  claim result.sorted((a, b) => a < b)
+
+  var ascending = raw.filter(weight => weight > 0.0)
+  ascending.sort()
+  ascending
+}
+
 // Returns how many of the largest weights the curve should be fitted to.
 fn tail_size(draws: Size, efficiency: F64) -> Int {
   size = min(F64(draws) / 5.0, 3.0 * (F64(draws) / efficiency).sqrt())
@@ -77,10 +128,15 @@ fn tail_size(draws: Size, efficiency: F64) -> Int {
 fn top_levels(ascending: [F64], count: Int) -> List<Level> {
   proved require every weight in ascending { 0.0 < weight <= 1.0 }
   proved require ascending.sorted((a, b) => a < b)
-  claim are_descending(result)
+  claim are_descending(result) and are_levels_of(result, ascending)
+  claim count <= result.sum(level => level.count) <= ascending.size
+  claim result.size == 0 or result[..result.size - 1].sum(level => level.count) < count
 
   var levels = List<Level>(), end = ascending.size
   while ascending.size - end < count {
+    invariant end == ascending.size - levels.sum(level => level.count)
+    invariant are_levels_of(levels, ascending)
+    invariant levels.size == 0 or levels[..levels.size - 1].sum(level => level.count) < count
     invariant every level in levels {
       every i in 0..end { ascending[i] <= level.weight }
     }
@@ -167,3 +223,37 @@ fn descending_within(values: [F64], low: F64, high: F64) -> List<F64> {
 
 // Returns the middle of one of `count` equal parts of the range from 0 to 1.
 fn midpoint(part: Int, count: Int) -> F64 { (F64(part) + 0.5) / F64(count) }
+
+// The first level has the largest weight, and the last has the cutoff.
+proof fn ends_of_levels(levels: [Level], ascending: [F64], wanted: Int) {
+  require every weight in ascending { 0.0 < weight <= 1.0 }
+  require ascending.sorted((a, b) => a < b)
+  require levels.size > 0, are_levels_of(levels, ascending), 0 <= wanted < ascending.size
+  require levels[..levels.size - 1].sum(level => level.count)
+    <= wanted
+    < levels.sum(level => level.count)
+
+  spec n = ascending.size
+  spec size = levels[..levels.size - 1].sum(level => level.count)
+  spec cutoff = ascending[n - wanted - 1]
+  claim size >= 0 and (size == 0) == (levels.size == 1)
+  claim if levels.size == 2 { size == levels[0].count }
+  claim every i in 0..n {
+    if i < n - size { is_tied(cutoff, ascending[i]) }
+  }
+
+  claim every i in 0..n {
+    is_tied(ascending[i], ascending[n - 1]) == (i >= n - levels[0].count)
+  }
+
+  claim if levels.size == 1 { levels[0].count > wanted } else { levels[0].count <= size }
+
+  last = levels.size - 1
+  prove every level in levels { level.count >= 1 }
+  prove levels.sum(level => level.count) == size + levels[last].count
+  prove levels[last].weight == ascending[n - size - 1]
+  prove is_tied(ascending[n - size - levels[last].count], levels[last].weight)
+  prove is_tied(cutoff, levels[last].weight)
+  prove levels[..0].sum(level => level.count) == 0
+  prove levels[0].weight == ascending[n - 1]
+}
