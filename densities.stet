@@ -1,5 +1,7 @@
 // Checks log densities, and turns them into ratios of new density to old.
 
+part proofs/densities
+
 // Both count from 0.
 pub data Position { run: Int, draw: Int }
 
@@ -43,6 +45,21 @@ pub fn check_run(run: Int, draws: Size, log_old: [F64], log_new: [F64]) fails In
   }
 }
 
+// Each is exp(log_new - log_old) over that of the draw where it's largest, worked out in halves.
+pub spec fn are_ratios(ratios: [F64], log_old: [F64], log_new: [F64]) -> Bool {
+  ratios.size == log_new.size and log_old.size == log_new.size and any top in 0..ratios.size {
+    largest = log_new[top] / 2.0 - log_old[top] / 2.0
+    ratios[top] == 1.0 and every i in 0..ratios.size {
+      half = log_new[i] / 2.0 - log_old[i] / 2.0
+      if log_new[i] == -F64.infinity() {
+        ratios[i] == 0.0
+      } else {
+        half <= largest and identical(ratios[i], (2.0 * (half - largest)).exp())
+      }
+    }
+  }
+}
+
 // Returns each draw's new density over its old one, scaled so that the largest is 1.
 pub fn ratios(log_old: [F64], log_new: [F64]) -> List<F64> fails InputError {
   require log_old.size == log_new.size
@@ -53,12 +70,32 @@ pub fn ratios(log_old: [F64], log_new: [F64]) -> List<F64> fails InputError {
     }
   }
 
+  spec are_valid =
+    log_old.all(value => value.is_finite()) and log_new.all(value => value < F64.infinity())
+  claim if succeeds and are_valid { are_ratios(result, log_old, log_new) }
+
   if log_new.is_empty() { fail :no_draws }
   if log_new.all(value => value == impossible) { fail :no_possible_draw }
 
   // The difference of two finite numbers can overflow, but that of their halves can't.
   halves = List.filled_by(log_new.size, i => log_new[i] / 2.0 - log_old[i] / 2.0)
   largest = halves.max() else panic("there are draws")
+  prove every i in 0..halves.size {
+    if are_valid {
+      if log_new[i] == impossible { halves[i] == impossible } else { halves[i].is_finite() }
+    }
+  } by {
+    if are_valid { halves_dont_overflow(log_new[i], log_old[i]) }
+  }
+
+  prove if are_valid {
+    every i in 0..halves.size { halves[i] <= largest }
+  }
+
+  prove if are_valid { largest.is_finite() }
+  prove if are_valid { identical(2.0 * (largest - largest), 0.0) }
+  prove 0.0.exp() == 1.0
+  prove if are_valid { (2.0 * (largest - largest)).exp() == 1.0 }
   List.filled_by(log_new.size, i => {
     if log_new[i] == impossible { 0.0 } else { (2.0 * (halves[i] - largest)).exp() }
   })

@@ -4,6 +4,8 @@
 import math
 import ./densities { InputError, Position }
 
+part proofs/mixture
+
 // One of several earlier runs.
 pub data Run<T: Owned> {
   draws: List<T>,
@@ -103,11 +105,4 @@ fn find_inconsistent(attributions: [Attribution], sizes: [Int], efficiency: F64)
 fn log_sum(logs: [F64]) -> F64 {
   largest = logs.max() else panic("a draw has a run")
   largest + math.sum_of(logs, log => (log - largest).exp()).ln()
-}
-
-proof fn one_density_per_draw<T: Owned>(runs: [Run<T>]) {
-  require every run in runs { run.log_new.size == run.draws.size }
-  claim runs.flat_map(run => run.log_new).size == runs.flat_map(run => run.draws).size
-
-  if runs.size > 0 { one_density_per_draw(runs[..runs.size - 1]) }
 }

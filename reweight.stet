@@ -87,6 +87,7 @@ pub fn from_run<T: Owned>(
     identical(result.draws, old draws) and result.ignores_impossible(log_new)
   }
 
+  claim if succeeds { densities.are_ratios(result.raw_weights, log_old, log_new) }
   claim if succeeds { result.follows(options, none) }
 
   densities.check_run(0, draws.size, log_old, log_new)

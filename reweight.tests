@@ -411,3 +411,14 @@ test "a very heavy tail has the shape that the published formulas give" {
   sample = weighed(log_new, Options { threshold: 9.0 })
   expect sample.doubt is some(:heavy_tail(shape, _)) and shape.is_near(9.65203031027056, 1e-9)
 }
+
+test "raw weights are the density ratios, scaled to the largest" (logs: List<(i8, i8)>) {
+  pairs = logs + [(0, 0)]
+  log_old = pairs.map(pair => F64(pair.0) / 4.0)
+  log_new = pairs.map(pair => F64(pair.1) / 4.0)
+  plain = List.filled_by(pairs.size, i => log_new[i].exp() / log_old[i].exp())
+  largest = plain.max() else panic("no draws")
+  for i, weight in from_run(log_old, log_old, log_new).raw_weights {
+    expect (weight * largest / plain[i]).is_near(1.0, 1e-14)
+  }
+}
