@@ -34,14 +34,52 @@ data Attribution { count: F64 = 0.0, variance: F64 = 0.0 }
 // How many standard deviations from a run's size its attribution may be.
 const allowed_deviations = 5.0
 
+// It has each kind of log density for each draw, and they all make sense.
+pub spec fn Run.is_valid(self, index: Int, run_count: Int) -> Bool {
+  @has_right_counts(run_count)
+    and every k in 0..run_count {
+      every value in @log_old[k] { may_be_old(value, k == index) }
+    }
+    and every value in @log_new { value < F64.infinity() }
+}
+
+spec fn Run.has_right_counts(self, run_count: Int) -> Bool {
+  @log_old.size == run_count
+    and @log_new.size == @draws.size
+    and every list in @log_old { list.size == @draws.size }
+}
+
+// A draw can be impossible under any assumptions but those that produced it.
+spec fn may_be_old(value: F64, is_own_run: Bool) -> Bool {
+  if is_own_run { value.is_finite() } else { value < F64.infinity() }
+}
+
+// What the error says of this run is true.
+pub spec fn Run.has_fault(self, error: InputError, index: Int, run_count: Int) -> Bool {
+  match error {
+    :wrong_count(run) => run == index and not @has_right_counts(run_count)
+    :bad_old_density(at) => at.run == index and any k in 0..@log_old.size {
+      0 <= at.draw < @log_old[k].size and not may_be_old(@log_old[k][at.draw], k == index)
+    }
+    :bad_new_density(at) =>
+      at.run == index and 0 <= at.draw < @log_new.size and not (@log_new[at.draw] < F64.infinity())
+    :no_draws | :no_possible_draw => false
+  }
+}
+
 pub fn combine<T: Owned>(runs: [Run<T>], efficiency: F64) -> Mixture fails InputError {
+  claim succeeds == every index, run in runs { run.is_valid(index, runs.size) }
+  claim if fails error {
+    any index, run in runs { run.has_fault(error, index, runs.size) }
+  }
+
   claim if succeeds {
     identical(result.log_new, runs.flat_map(run => run.log_new))
       and result.log_new.size == runs.flat_map(run => run.draws).size
   }
 
   for index, run in runs {
-    invariant every k in 0..index { runs[k].log_new.size == runs[k].draws.size }
+    invariant every k in 0..index { runs[k].is_valid(k, runs.size) }
 
     check(run, index, runs.size)
   }
@@ -73,6 +111,9 @@ pub fn join_draws<T: Owned>(take runs: List<Run<T>>) -> List<T> {
 }
 
 fn check<T: Owned>(run: Run<T>, index: Int, run_count: Int) fails InputError {
+  claim succeeds == run.is_valid(index, run_count)
+  claim if fails error { run.has_fault(error, index, run_count) }
+
   if run.log_old.size != run_count or run.log_old.any(list => list.size != run.draws.size) {
     fail :wrong_count(index)
   }

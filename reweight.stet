@@ -83,6 +83,16 @@ pub fn from_run<T: Owned>(
       and log_old.all(value => value.is_finite())
       and log_new.all(value => value < F64.infinity())
       and log_new.any(value => value.is_finite()))
+  claim if fails error {
+    match error {
+      :no_draws => draws.is_empty()
+      :no_possible_draw => not draws.is_empty() and log_new.all(value => value == -F64.infinity())
+      :wrong_count(run) => run == 0 and (log_old.size != draws.size or log_new.size != draws.size)
+      :bad_old_density(at) => at.run == 0 and not log_old[at.draw].is_finite()
+      :bad_new_density(at) => at.run == 0 and not (log_new[at.draw] < F64.infinity())
+    }
+  }
+
   claim if succeeds {
     identical(result.draws, old draws) and result.ignores_impossible(log_new)
   }
@@ -97,13 +107,23 @@ pub fn from_run<T: Owned>(
 // Reweights the draws of several runs together. The sample has them in the order of the runs.
 pub fn from_runs<T: Owned>(take runs: List<Run<T>>, options: Options = Options {}) -> Sample<T>
     fails InputError {
+  spec log_new = (old runs).flat_map(run => run.log_new)
+  claim succeeds
+    == (every index, run in old runs { run.is_valid(index, (old runs).size) }
+      and log_new.any(value => value.is_finite()))
+  claim if fails error {
+    match error {
+      :no_draws => log_new.is_empty()
+      :no_possible_draw => not log_new.is_empty() and log_new.all(value => value == -F64.infinity())
+      else => any index, run in old runs { run.has_fault(error, index, (old runs).size) }
+    }
+  }
+
   claim if succeeds {
     identical(result.draws, (old runs).flat_map(run => run.draws))
   }
 
-  claim if succeeds {
-    result.ignores_impossible((old runs).flat_map(run => run.log_new))
-  }
+  claim if succeeds { result.ignores_impossible(log_new) }
 
   claim if succeeds and mixture.combine(old runs, min(options.efficiency, 1.0)) returns mixed {
     result.follows(options, mixed.inconsistent_run.map(run => Doubt.inconsistent_run(run)))

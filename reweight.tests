@@ -83,8 +83,16 @@ test "input that makes no sense is refused" {
   for bad in [F64.nan(), infinity] {
     expect from_run<Int>([1, 2], [0.0, 0.0], [0.0, bad]) fails :bad_new_density(second)
   }
+}
 
-  expect "{InputError.bad_new_density(second)}" == "draw 1 of run 0 has an invalid new log density"
+test "each error says what's wrong, and where" {
+  at = Position { run: 2, draw: 1 }
+  expect "{InputError.no_draws}" == "there are no draws"
+  expect "{InputError.no_possible_draw}" == "every draw is impossible under the new assumptions"
+  expect "{InputError.wrong_count(2)}" == "run 2 has the wrong number of log densities"
+  expect "{InputError.bad_old_density(at)}" == "draw 1 of run 2 has an invalid old log density"
+  expect "{InputError.bad_new_density(at)}" == "draw 1 of run 2 has an invalid new log density"
+  expect "{InvalidValue { draw: 3 }}" == "the quantity is NaN or infinite for draw 3"
 }
 
 test "means are those of the new distribution" {
