@@ -63,6 +63,8 @@ pub spec fn are_ratios(ratios: [F64], log_old: [F64], log_new: [F64]) -> Bool {
 // Returns each draw's new density over its old one, scaled so that the largest is 1.
 pub fn ratios(log_old: [F64], log_new: [F64]) -> List<F64> fails InputError {
   require log_old.size == log_new.size
+  require log_old.all(value => value.is_finite())
+  proved require log_new.all(value => value < F64.infinity())
   claim fails == log_new.all(value => value == impossible)
   claim if succeeds {
     result.size == log_new.size and every i in 0..log_new.size {
@@ -70,9 +72,7 @@ pub fn ratios(log_old: [F64], log_new: [F64]) -> List<F64> fails InputError {
     }
   }
 
-  spec are_valid =
-    log_old.all(value => value.is_finite()) and log_new.all(value => value < F64.infinity())
-  claim if succeeds and are_valid { are_ratios(result, log_old, log_new) }
+  claim if succeeds { are_ratios(result, log_old, log_new) }
 
   if log_new.is_empty() { fail :no_draws }
   if log_new.all(value => value == impossible) { fail :no_possible_draw }
@@ -81,21 +81,16 @@ pub fn ratios(log_old: [F64], log_new: [F64]) -> List<F64> fails InputError {
   halves = List.filled_by(log_new.size, i => log_new[i] / 2.0 - log_old[i] / 2.0)
   largest = halves.max() else panic("there are draws")
   prove every i in 0..halves.size {
-    if are_valid {
-      if log_new[i] == impossible { halves[i] == impossible } else { halves[i].is_finite() }
-    }
+    if log_new[i] == impossible { halves[i] == impossible } else { halves[i].is_finite() }
   } by {
-    if are_valid { halves_dont_overflow(log_new[i], log_old[i]) }
+    halves_dont_overflow(log_new[i], log_old[i])
   }
 
-  prove if are_valid {
-    every i in 0..halves.size { halves[i] <= largest }
-  }
-
-  prove if are_valid { largest.is_finite() }
-  prove if are_valid { identical(2.0 * (largest - largest), 0.0) }
+  prove every i in 0..halves.size { halves[i] <= largest }
+  prove largest.is_finite()
+  prove identical(2.0 * (largest - largest), 0.0)
   prove 0.0.exp() == 1.0
-  prove if are_valid { (2.0 * (largest - largest)).exp() == 1.0 }
+  prove (2.0 * (largest - largest)).exp() == 1.0
   List.filled_by(log_new.size, i => {
     if log_new[i] == impossible { 0.0 } else { (2.0 * (halves[i] - largest)).exp() }
   })

@@ -67,12 +67,30 @@ pub spec fn Run.has_fault(self, error: InputError, index: Int, run_count: Int) -
   }
 }
 
+// Each draw's old density is the sum, over the runs, of a run's size times its density there.
+pub spec fn are_mixed<T: Owned>(log_old: [F64], runs: [Run<T>]) -> Bool {
+  log_old.size == runs.sum(run => run.draws.size)
+    and every index in 0..runs.size { has_mixed(log_old, runs, index, runs[index].draws.size) }
+}
+
+spec fn has_mixed<T: Owned>(log_old: [F64], runs: [Run<T>], index: Int, count: Int) -> Bool {
+  start = runs[..index].sum(run => run.draws.size)
+  start + count <= log_old.size and every draw in 0..count {
+    identical(log_old[start + draw], log_sum(log_terms(runs, index, draw)))
+  }
+}
+
+spec fn log_terms<T: Owned>(runs: [Run<T>], index: Int, draw: Int) -> [F64] {
+  range_list(0, runs.size).map(k => F64(runs[k].draws.size).ln() + runs[index].log_old[k][draw])
+}
+
 pub fn combine<T: Owned>(runs: [Run<T>], efficiency: F64) -> Mixture fails InputError {
   claim succeeds == every index, run in runs { run.is_valid(index, runs.size) }
   claim if fails error {
     any index, run in runs { run.has_fault(error, index, runs.size) }
   }
 
+  claim if succeeds { are_mixed(result.log_old, runs) }
   claim if succeeds {
     identical(result.log_new, runs.flat_map(run => run.log_new))
       and result.log_new.size == runs.flat_map(run => run.draws).size
@@ -89,9 +107,24 @@ pub fn combine<T: Owned>(runs: [Run<T>], efficiency: F64) -> Mixture fails Input
   log_sizes = runs.map(run => F64(run.draws.size).ln())
   var log_old = List<F64>(), terms = List.filled(runs.size, 0.0)
   var attributions = List.filled(runs.size, Attribution {})
-  for run in runs {
+  for index, run in runs {
+    invariant terms.size == runs.size
+    invariant log_old.size == runs[..index].sum(each => each.draws.size)
+    invariant every r in 0..index { has_mixed(log_old, runs, r, runs[r].draws.size) }
+
     for draw in 0..run.draws.size {
-      for k in 0..terms.size { terms[k] = log_sizes[k] + run.log_old[k][draw] }
+      invariant terms.size == runs.size
+      invariant log_old.size == runs[..index].sum(each => each.draws.size) + draw
+      invariant every r in 0..index { has_mixed(log_old, runs, r, runs[r].draws.size) }
+      invariant has_mixed(log_old, runs, index, draw)
+
+      for k in 0..terms.size {
+        invariant every j in 0..k { identical(terms[j], log_sizes[j] + run.log_old[j][draw]) }
+
+        terms[k] = log_sizes[k] + run.log_old[k][draw]
+      }
+
+      prove identical(terms, log_terms(runs, index, draw))
       log_mixed = log_sum(terms)
       log_old.push(log_mixed)
       for k, term in terms { attributions[k].add((term - log_mixed).exp()) }

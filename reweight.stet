@@ -126,7 +126,9 @@ pub fn from_runs<T: Owned>(take runs: List<Run<T>>, options: Options = Options {
   claim if succeeds { result.ignores_impossible(log_new) }
 
   claim if succeeds and mixture.combine(old runs, min(options.efficiency, 1.0)) returns mixed {
-    result.follows(options, mixed.inconsistent_run.map(run => Doubt.inconsistent_run(run)))
+    mixture.are_mixed(mixed.log_old, old runs)
+      and densities.are_ratios(result.raw_weights, mixed.log_old, log_new)
+      and result.follows(options, mixed.inconsistent_run.map(run => Doubt.inconsistent_run(run)))
   }
 
   mixed = mixture.combine(runs, options.draw_worth())

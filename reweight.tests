@@ -430,3 +430,46 @@ test "raw weights are the density ratios, scaled to the largest" (logs: List<(i8
     expect (weight * largest / plain[i]).is_near(1.0, 1e-14)
   }
 }
+
+test "any valid runs give weights that add up to 1" (
+  values: List<F64>,
+  sizes: [u8; 2],
+  efficiency: Efficiency,
+  seed: Int,
+) {
+  finite = values.filter(value => value.is_finite()) + [0.0]
+  others = finite + [impossible]
+  var rng = random.new(seed)
+  var runs = List<Run<Int>>()
+  for index, size in [Int(sizes[0]) % 40, Int(sizes[1]) % 40, 1] {
+    var log_old = List<List<F64>>()
+    for k in 0..3 {
+      log_old.push(picked_from(if k == index { finite } else { others }, size, edit rng))
+    }
+
+    log_new = picked_from(if index == 2 { finite } else { others }, size, edit rng)
+    runs.push(Run { draws: List.filled(size, 0), log_old, log_new })
+  }
+
+  sample = from_runs(runs, Options { efficiency })
+  expect math.sum(sample.weights).is_near(1.0, 1e-12)
+  expect sample.effective_size <= F64(sample.draws.size) + 1e-9
+}
+
+fn picked_from(choices: [F64], count: Size, edit rng: random.Rng) -> List<F64> {
+  List.filled_by(count, _ => choices[rng.below(choices.size)])
+}
+
+test "the most extreme log densities don't overflow a mixture" {
+  huge = F64.max_value()
+  first = Run<Int> { draws: [1], log_old: [[huge], [each(huge, -huge)]], log_new: [huge] }
+  second = Run<Int> { draws: [2], log_old: [[-huge], [-huge]], log_new: [huge] }
+  expect from_runs<Int>([first, second]).weights == [0.0, 1.0]
+}
+
+test "runs that have no possible draw are refused" {
+  empty = Run<Int> { draws: [], log_old: [[], []], log_new: [] }
+  ruled_out = Run<Int> { draws: [1], log_old: [[0.0], [0.0]], log_new: [impossible] }
+  expect from_runs<Int>([empty, empty]) fails :no_draws
+  expect from_runs<Int>([empty, ruled_out]) fails :no_possible_draw
+}
