@@ -8,7 +8,7 @@ import ./densities
 import ./mixture
 import ./resampling
 import ./smoothing { are_weights, keeps_order }
-import ./summaries { Weighted }
+import ./summaries { Weighted, weighted }
 import ./verdict
 
 pub type Doubt = verdict.Doubt
@@ -66,6 +66,7 @@ pub type Sample<T: Owned> {
   pub readonly doubt: Doubt?,
 }
   claim @weights.size == @draws.size
+  claim every weight in @weights { weight >= 0.0 }
   claim keeps_order(@raw_weights, @weights)
   claim if @tail is :pareto(shape) and shape > @threshold { @doubt is some(:heavy_tail(_, _)) }
 
@@ -140,7 +141,16 @@ pub fn from_runs<T: Owned>(take runs: List<Run<T>>, options: Options = Options {
 // Estimates the mean of a quantity under the new assumptions. For a probability, make the quantity
 // 1 or 0. It isn't called for a draw that has no weight.
 pub fn Sample.mean(self, quantity: fn(T) -> F64) -> Estimate<F64> fails InvalidValue {
+  claim succeeds
+    == every i in 0..@draws.size { @weights[i] == 0.0 or quantity(@draws[i]).is_finite() }
+  claim if fails error {
+    @weights[error.draw] > 0.0 and not quantity(@draws[error.draw]).is_finite()
+  }
+
   claim if succeeds { identical(result.doubt(), @doubt) }
+  claim if succeeds {
+    identical(result.regardless(), summaries.mean(weighted(@draws.map(quantity), @weights)))
+  }
 
   items = @weighted_values(quantity, value => value.is_finite())
   verdict.mark(summaries.mean(items), @doubt)
@@ -150,7 +160,14 @@ pub fn Sample.mean(self, quantity: fn(T) -> F64) -> Estimate<F64> fails InvalidV
 // at or below it. The quantity may be infinite. It isn't called for a draw that has no weight.
 pub fn Sample.percentile(self, percent: Percent, quantity: fn(T) -> F64) -> Estimate<F64>
     fails InvalidValue {
+  claim succeeds
+    == every i in 0..@draws.size { @weights[i] == 0.0 or not quantity(@draws[i]).is_nan() }
   claim if succeeds { identical(result.doubt(), @doubt) }
+  claim if succeeds {
+    any i in 0..@draws.size {
+      @weights[i] > 0.0 and identical(result.regardless(), quantity(@draws[i]))
+    }
+  }
 
   verdict.mark(@percentiles([percent], quantity).regardless()[0], @doubt)
 }
@@ -158,7 +175,18 @@ pub fn Sample.percentile(self, percent: Percent, quantity: fn(T) -> F64) -> Esti
 // Estimates several percentiles, in the order that they're given, for the cost of one.
 pub fn Sample.percentiles(self, percents: [Percent], quantity: fn(T) -> F64) -> Estimate<List<F64>>
     fails InvalidValue {
+  claim succeeds
+    == every i in 0..@draws.size { @weights[i] == 0.0 or not quantity(@draws[i]).is_nan() }
+  claim if fails error {
+    @weights[error.draw] > 0.0 and quantity(@draws[error.draw]).is_nan()
+  }
+
   claim if succeeds { identical(result.doubt(), @doubt) }
+  claim if succeeds {
+    result.regardless().size == percents.size and every value in result.regardless() {
+      any i in 0..@draws.size { @weights[i] > 0.0 and identical(value, quantity(@draws[i])) }
+    }
+  }
 
   items = @weighted_values(quantity, value => not value.is_nan())
   verdict.mark(summaries.percentiles(items, percents), @doubt)
@@ -182,8 +210,12 @@ fn Sample.weighted_values(
   quantity: fn(T) -> F64,
   is_usable: fn(F64) -> Bool,
 ) -> List<Weighted> fails InvalidValue {
+  claim if succeeds { identical(result, weighted(@draws.map(quantity), @weights)) }
+
   var items = List<Weighted>()
   for draw, weight in @weights {
+    invariant identical(items, weighted(@draws.map(quantity), @weights[..draw]))
+
     if weight == 0.0 { continue }
     value = quantity(@draws[draw])
     if not is_usable(value) { fail InvalidValue { draw } }
@@ -200,6 +232,7 @@ fn weigh<T: Owned>(
   options: Options,
 ) -> Sample<T> {
   proved require raw_weights.size == draws.size
+  claim result.follows(options, input_doubt)
 
   smoothed = smoothing.smooth(raw_weights, options.draw_worth())
   weights = normalized(smoothed.weights)
@@ -217,7 +250,7 @@ fn normalized(weights: [F64]) -> List<F64> {
   proved require are_weights(weights)
   claim keeps_order(weights, result)
   claim every i in 0..weights.size {
-    if weights[i] == 0.0 { result[i] == 0.0 }
+    if weights[i] == 0.0 { result[i] == 0.0 } else { result[i] >= 0.0 }
   }
 
   total = math.exact_sum(weights)

@@ -6,6 +6,18 @@ pub type Percent = F64 where 0.0 <= it <= 100.0
 // The weight is positive.
 pub data Weighted { value: F64, weight: F64 }
 
+// The values that have weight, each with its weight.
+pub spec fn weighted(values: [F64], weights: [F64]) -> [Weighted] {
+  if weights.size == 0 or weights.size > values.size { return [] }
+  last = weights.size - 1
+  before = weighted(values, weights[..last])
+  if weights[last] > 0.0 {
+    before + [Weighted { value: values[last], weight: weights[last] }]
+  } else {
+    before
+  }
+}
+
 // The values are finite, and their weights add up to 1.
 pub fn mean(items: [Weighted]) -> F64 {
   require not items.is_empty()
@@ -24,6 +36,10 @@ pub fn mean(items: [Weighted]) -> F64 {
 // Returns, for each percent, the least value that has that much of the weight at or below it.
 pub fn percentiles(take items: List<Weighted>, percents: [Percent]) -> List<F64> {
   require not items.is_empty()
+  claim result.size == percents.size
+  claim every value in result {
+    any item in old items { identical(value, item.value) }
+  }
 
   items.sort_by(item => item.value)
   totals = running_totals(items.map(item => item.weight))
