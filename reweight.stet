@@ -188,6 +188,13 @@ pub fn Sample.percentiles(self, percents: [Percent], quantity: fn(T) -> F64) -> 
     }
   }
 
+  claim if succeeds {
+    identical(
+      result.regardless(),
+      summaries.percentiles(weighted(@draws.map(quantity), @weights), percents),
+    )
+  }
+
   items = @weighted_values(quantity, value => not value.is_nan())
   verdict.mark(summaries.percentiles(items, percents), @doubt)
 }

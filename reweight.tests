@@ -473,3 +473,24 @@ test "runs that have no possible draw are refused" {
   expect from_runs<Int>([empty, empty]) fails :no_draws
   expect from_runs<Int>([empty, ruled_out]) fails :no_possible_draw
 }
+
+test "an impossible draw's value changes no answer, from one run or several" {
+  var runs = normal_runs([-0.5, 0.5], [300, 300], 1.0)
+  for edit run in runs { run.log_new[7] = impossible }
+  var changed = copy runs
+  value = each(F64.nan(), infinity, -1e300)
+  for edit run in changed { run.draws[7] = value }
+
+  (a, b) = if each(1, 2) == 2 {
+    (from_runs(runs), from_runs(changed))
+  } else {
+    (
+      from_run(runs[0].draws, runs[0].log_old[0], runs[0].log_new),
+      from_run(changed[0].draws, runs[0].log_old[0], runs[0].log_new),
+    )
+  }
+
+  expect a.mean(x => x) == b.mean(x => x)
+  expect a.percentiles([0.0, 50.0, 100.0], x => x) == b.percentiles([0.0, 50.0, 100.0], x => x)
+  expect a.resample(2000, 1) == b.resample(2000, 1)
+}
