@@ -27,3 +27,16 @@ test "a ratio of exactly 0 is the exponential curve" {
 }
 
 expect fit([1e-320, 2e-320, 3e-320, 4e-320, 1.0]) is none
+
+test "each length of tail gives the shape of the published formulas" {
+  // The quartile's position is rounded differently for each of the first four.
+  (size, shape) = each(
+    (5, 0.1265338996),
+    (6, 0.0275547960),
+    (7, -0.0110734644),
+    (8, -0.0485756163),
+    (200, -0.8992113920),
+  )
+  curve = fit(List.filled_by(size, i => F64(i + 1))) else panic("no fit")
+  expect curve.shape.is_near(shape, 1e-9)
+}

@@ -169,6 +169,13 @@ pub fn Sample.percentile(self, percent: Percent, quantity: fn(T) -> F64) -> Esti
     }
   }
 
+  claim if succeeds {
+    identical(
+      result.regardless(),
+      summaries.percentiles(weighted(@draws.map(quantity), @weights), [percent])[0],
+    )
+  }
+
   verdict.mark(@percentiles([percent], quantity).regardless()[0], @doubt)
 }
 
@@ -288,7 +295,12 @@ pub spec fn Sample.follows(self, options: Options, input_doubt: Doubt?) -> Bool 
   identical(@tail, smoothed.tail)
     and identical(@weights, normalized(smoothed.weights))
     and identical(@effective_size, worth * effective_count(smoothed.weights))
-    and (if options.threshold is some(chosen) { @threshold == chosen } else { @threshold <= 0.7 })
+    and (if options.threshold is some(chosen) {
+      @threshold == chosen
+    } else {
+      @threshold <= 0.7
+        and @threshold == verdict.default_threshold(@raw_weights.count(weight => weight > 0.0))
+    })
     and (if @tail is :pareto(shape) and shape > @threshold {
       @doubt is some(:heavy_tail(_, _))
     } else if @tail is :too_short {

@@ -103,7 +103,7 @@ test "means are those of the new distribution" {
 }
 
 test "the mean of a constant is that constant" {
-  constant = each(1.0, 0.1, F64.max_value())
+  constant = each(1.0, 0.1, -0.1, F64.max_value(), -F64.max_value())
   expect normal_sample(each(49, 500), 0.5, 1.0).mean(_ => constant).regardless() == constant
 }
 
@@ -158,6 +158,7 @@ test "over many runs, means that are called reliable are close to the truth" {
 test "percentiles are those of the new distribution" {
   sample = normal_sample(20_000, 0.5, 0.8)
   expect sample.percentile(50.0, x => x).trusted().is_near(0.5, 0.03)
+  expect sample.percentile(10.0, x => x).trusted().is_near(0.5 - 1.282 * 0.8, 0.05)
   range = sample.percentiles([5.0, 95.0], x => x).trusted()
   expect range[0].is_near(0.5 - 1.645 * 0.8, 0.05) and range[1].is_near(0.5 + 1.645 * 0.8, 0.05)
 }
@@ -493,4 +494,27 @@ test "an impossible draw's value changes no answer, from one run or several" {
   expect a.mean(x => x) == b.mean(x => x)
   expect a.percentiles([0.0, 50.0, 100.0], x => x) == b.percentiles([0.0, 50.0, 100.0], x => x)
   expect a.resample(2000, 1) == b.resample(2000, 1)
+}
+
+test "every answer goes by the smoothed weights" {
+  // Draw 0 has a third of the raw weight, and very little once that's smoothed.
+  var log_new = normal_draws(1000, 0.0, 1).map(x => 0.3 * x)
+  log_new[0] = 6.3
+  sample = weighed(log_new)
+  expect sample.raw_weights[0] > 0.3 * math.sum(sample.raw_weights) and sample.weights[0] < 0.01
+  expect sample.mean(i => if i == 0 { 1.0 } else { 0.0 }).regardless() == sample.weights[0]
+  expect sample.percentile(1.0, i => F64(i)).regardless() > 0.0
+  expect sample.resample(1000, 1).regardless().count(i => i == 0) < 12
+}
+
+test "a tiny weight still counts" {
+  sample = weighed(List.filled(10, 0.0) + List.filled(90, -700.0))
+  expect sample.threshold.is_near(0.5, 1e-12)
+  expect sample.mean(i => if i < 10 { 0.0 } else { 1.0 }).regardless() > 0.0
+  expect sample.percentile(100.0, i => F64(i)).regardless() == 99.0
+}
+
+test "a limit or a percent that makes no sense is invalid" {
+  expect Limit.of(F64.nan()) is none
+  for bad in [-0.01, 100.01, F64.nan()] { expect Percent.of(bad) is none }
 }

@@ -50,6 +50,8 @@ pub fn Estimate.regardless(take self) -> T {
 }
 
 pub fn Estimate.doubt(self) -> Doubt? {
+  claim (result is none) == (self is :reliable(_))
+
   match self {
     :reliable(_) => none
     :unreliable(_, doubt) => doubt

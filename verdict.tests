@@ -1,6 +1,7 @@
 test "a small sample has a lower threshold" {
   expect default_threshold(100).is_near(0.5, 1e-12)
   expect default_threshold(1000).is_near(2.0 / 3.0, 1e-12)
+  expect default_threshold(2154) < 0.7 and default_threshold(2155) == 0.7
   expect default_threshold(1_000_000) == 0.7
 }
 
@@ -18,6 +19,7 @@ test "an unreliable answer has to be asked for by name" {
   expect mark(5, none).trusted() == 5
   expect mark(5, :unknown_tail).trusted() fails :unknown_tail
   expect mark(5, :unknown_tail).regardless() == 5
+  expect mark(5, :unknown_tail).doubt() == :unknown_tail
 }
 
 expect "{Doubt.heavy_tail(F64.infinity(), 0.7)}".ends_with("and the threshold is 0.70")
