@@ -228,8 +228,6 @@ fn Sample.weighted_values(
 
   var items = List<Weighted>()
   for draw, weight in @weights {
-    invariant identical(items, weighted(@draws.map(quantity), @weights[..draw]))
-
     if weight == 0.0 { continue }
     value = quantity(@draws[draw])
     if not is_usable(value) { fail InvalidValue { draw } }

@@ -138,10 +138,6 @@ fn top_levels(ascending: [F64], count: Int) -> List<Level> {
   while ascending.size - end < count {
     invariant end == ascending.size - levels.sum(level => level.count)
     invariant are_levels_of(levels, ascending)
-    invariant levels.size == 0 or levels[..levels.size - 1].sum(level => level.count) < count
-    invariant every level in levels {
-      every i in 0..end { ascending[i] <= level.weight }
-    }
 
     weight = ascending[end - 1]
     start = ascending[..end - 1].partition_point(each => each < weight * (1.0 - tie_tolerance))

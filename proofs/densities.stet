@@ -10,7 +10,7 @@ proof fn halves_dont_overflow(a: F64, b: F64) {
 
   if a != impossible {
     half_is_in_range(a)
-    half_is_in_range(b)
+    half_is_in_range(b)  // The same goes for the old density.
     difference_is_finite(a / 2.0, b / 2.0)
   }
 }
@@ -28,8 +28,11 @@ proof fn difference_is_finite(a: F64, b: F64) {
   require -half_max <= a <= half_max, -half_max <= b <= half_max
   claim (a - b).is_finite()
 
+  // Rounding keeps order, so the difference is at most that of the extremes.
   prove a - b <= half_max - b
   prove half_max - b <= half_max - (-half_max)
+
+  // Likewise from below.
   prove a - b >= -half_max - b
   prove -half_max - b >= -half_max - half_max
 }
