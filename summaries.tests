@@ -30,3 +30,9 @@ test "the ends are the least and greatest values, however small their weights" {
 
   expect percentiles(items, [100.0, 0.0, 50.0]) == [9.0, 1.0, 5.0]
 }
+
+test "a mean stays between its values, though the weights' total is rounded" {
+  value = each(1.0, -1.0)
+  weight = each(0.5 - F64.epsilon(), 0.5 + F64.epsilon())
+  expect mean(List.filled(2, Weighted { value, weight })) == value
+}
