@@ -73,20 +73,26 @@ that the old assumptions never produce. Nor does it judge your question: a very 
 mean of a quantity with a heavy tail of its own, needs more draws than it asks for.
 
 ## What's proved
-These hold for every call that returns. The generic code is proved with Int as the type of a
-draw, and only tested with others.
-- Smoothing never reverses the order of two weights, and equal weights stay equal.
-- A draw that's impossible under the new assumptions has a weight of exactly 0, from one run or several.
-- If the fitted shape is above the threshold, every mean, percentile and resample is marked
-  unreliable. So it is if the tail is too short to fit, or the effective size is under its minimum.
-  Working out the shape and the effective size is only tested.
-- Resampling returns exactly the requested number of draws, each an original one that has weight.
-- `from_run` fails exactly when the lists differ in size, a log density is invalid, or no draw is possible.
+The proofs are about calls that don't panic. The generic code is proved for the types of draw and the
+quantities that this folder's code uses, such as a float that's its own quantity, and only tested with
+others. Each rule holds from one run or several.
 
-The numbers themselves are only tested: the raw weights, the fit, the smoothed values, means,
-percentiles, how often a draw is resampled, and the last two reasons for doubt. The tests use known
-distributions, plain versions of the formulas and a repeated simulation. They don't compare with
-another implementation. A percent outside 0 to 100, a negative count or an invalid option is the
-caller's mistake, and panics.
+| Proved | Where the proof stops, and only tests go on |
+|-|-|
+| `from_run` and `from_runs` fail exactly when a list has the wrong size, a log density is invalid, or no draw is possible. The error is true of the run and draw that it names. | That valid input never panics. |
+| A draw's raw weight is exp(`log_new` - `log_old`), scaled so that the largest ratio gives 1. For several runs, the old density is mixed from each run's size and its density at that draw. | The accuracy of `exp` and `ln`, and adding up the mixture's terms. |
+| Smoothing never reverses the order of two weights, and equal weights stay equal. | The smoothed values, and that they add up to 1. |
+| An impossible draw has a weight of exactly 0. Changing the value of a draw that has no weight changes no mean or percentile. | |
+| A mean or a percentile is worked out from the smoothed weights, and each percentile is the value of a draw that has weight. They fail exactly when such a draw's value is NaN, or for a mean, infinite. | A mean's arithmetic, and which value a percentile picks. |
+| The tail is `:flat` only if the five largest raw weights tie, and the rest of it ties with those or with the largest weight outside it. It's `:too_short` only if it has under five weights, or its fifth ties with that one outside it. Otherwise its shape is the one that was fitted to the largest raw weights. | The tail's length, the spreading of ties, and the fit. |
+| If that shape is above the threshold, every mean, percentile and resample is marked unreliable. The verdict is the first row of the table above that applies, by the caller's options, and reliable if none does. An efficiency above 1 adds nothing. | Working out the effective sizes, the default threshold (which is proved to be at most 0.7) and whether a run is inconsistent. So it's only tested that a handful of draws is never called reliable. |
+| Resampling returns exactly the requested number of draws, each an original one that has weight. | How often each is picked. |
+
+The tests use known distributions, plain versions of the formulas, generated input and a repeated
+simulation. They don't compare with another implementation.
+
+Some things are checked on every call, and panic if they're false. A percent outside 0 to 100, a
+negative count or an invalid option is the caller's mistake. Only a bug here could make a mixture's
+log density infinite, put a raw weight outside 0 to 1, or leave no draw with any weight.
 
 Weighing a million draws takes about 60 ms, and three runs of a million about half a second.
