@@ -518,3 +518,12 @@ test "a limit or a percent that makes no sense is invalid" {
   expect Limit.of(F64.nan()) is none
   for bad in [-0.01, 100.01, F64.nan()] { expect Percent.of(bad) is none }
 }
+
+test "draws that are counts give the new distribution's mean" {
+  // These are as near to Poisson with a mean of 0.1 as 100,000 draws can be. The new mean is 0.5.
+  var draws = List<F64>()
+  for faults, times in [90_485, 9048, 452, 15] { draws.grow_by(times, F64(faults)) }
+  sample = from_run(draws, List.filled(draws.size, 0.0), draws.map(faults => faults * 5.0.ln()))
+  expect sample.tail is :pareto(_)
+  expect sample.mean(faults => faults).trusted().is_near(0.5, 0.015)
+}
