@@ -1,3 +1,4 @@
+import math
 import random
 
 fn relative(weights: [F64]) -> List<F64> {
@@ -145,4 +146,22 @@ test "tied weights share the mean of their quantiles" {
   expect expected.size == 2
     and expected[0].is_near(0.95, 1e-15)
     and expected[1].is_near(0.55, 1e-15)
+}
+
+test "a Pareto tail keeps its total weight, however coarse its ties" {
+  // Each level has `rarity` times the draws of the one above, and the weight that the shape gives.
+  rarity = each(2, 3, 5, 10, 20)
+  shape = each(0.1, 0.3, 0.5, 0.7)
+  var raw = List<F64>(), count = each(1, 5), weight = 1.0
+  while raw.size < 5000 {
+    raw.grow_by(count, weight)
+    count *= rarity
+    weight /= F64(rarity).pow(shape)
+  }
+
+  cutoff = raw[tail_size(raw.size, 1.0)]
+  size = raw.count(each => each > cutoff)
+  smoothed = smooth(raw, 1.0)
+  expect smoothed.tail is :pareto(_)
+  expect (math.sum(smoothed.weights[..size]) / math.sum(raw[..size])).is_near(1.0, 0.05)
 }
