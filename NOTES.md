@@ -28,7 +28,8 @@
 - The tail is the largest min(n/5, 3 sqrt(n/efficiency)) weights, rounded up, of the n draws that have
   weight, less any that tie with the next one down. With fewer than five it isn't fitted.
 - Weights within 1.5 parts in 10^8 count as tied. Tied weights in the tail get one smoothed weight.
-  They're spread out for the fit, so with ties the shape differs from the published method's.
+  They're spread out for the fit, so with ties the shape differs from the published method's. The
+  weight that spreading adds or removes doesn't stay in the smoothed weights.
 - If the tail's weights are all equal, as when nothing changed, it's `:flat`, and isn't heavy.
 - A heavy tail is still smoothed, unless it's too wide to fit in floats. Its shape is then infinity.
 - If there are several reasons for doubt, the first in README.md's table is given.

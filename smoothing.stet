@@ -172,11 +172,16 @@ fn spread_weight(levels: [Level], at: Int, rank: Int) -> F64 {
 // Tied weights share the mean of their quantiles, so that the order of the draws doesn't matter.
 fn expected_weights(levels: [Level], size: Int, curve: Pareto, cutoff: F64) -> List<F64> {
   var expected = List<F64>(), below = size
-  for level in levels[..levels.size - 1] {
+  for at, level in levels[..levels.size - 1] {
     below -= level.count
-    var total = 0.0
-    for rank in below..below + level.count { total += curve.quantile(midpoint(rank, size)) }
-    expected.push(cutoff + total / F64(level.count))
+    var fitted = 0.0, spread = 0.0
+    for rank in 0..level.count {
+      fitted += cutoff + curve.quantile(midpoint(below + rank, size))
+      spread += spread_weight(levels, at, rank)
+    }
+
+    // Spreading changes a level's weight if its neighbors aren't equally far, so that's undone.
+    expected.push(fitted * (level.weight / spread))
   }
 
   expected

@@ -134,18 +134,19 @@ test "ties are spread evenly, to halfway toward their neighbors" {
   expect spread_ties(levels) == [0.3125, 0.40625, 0.46875, 0.5625, 0.6875, 0.875, 1.0]
 }
 
-test "tied weights share the mean of their quantiles" {
+test "tied weights share the mean of their quantiles, less what spreading added" {
   levels = [
     Level { weight: 1.0, count: 1 },
     Level { weight: 0.5, count: 3 },
     Level { weight: 0.25, count: 9 },
   ]
 
-  // This curve is uniform from 0 to 0.8.
+  // This curve is uniform from 0 to 0.8. Spreading takes the middle level's mean from 18/36 to
+  // 19/36.
   expected = expected_weights(levels, 4, Pareto { shape: -1.0, scale: 0.8 }, 0.25)
   expect expected.size == 2
     and expected[0].is_near(0.95, 1e-15)
-    and expected[1].is_near(0.55, 1e-15)
+    and expected[1].is_near(0.55 * 18.0 / 19.0, 1e-15)
 }
 
 test "a Pareto tail keeps its total weight, however coarse its ties" {
