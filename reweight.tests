@@ -527,3 +527,20 @@ test "draws that are counts give the new distribution's mean" {
   expect sample.tail is :pareto(_)
   expect sample.mean(faults => faults).trusted().is_near(0.5, 0.015)
 }
+
+test "smoothing doesn't take away a rare outcome that several draws show" {
+  // Eight runs of a machine broke down, and the new assumptions make that a fifth of them. A second
+  // assumption changes a little too.
+  log_new = normal_draws(100_000, 0.0, 1).map(x => 0.3 * x)
+  broke = List.filled(8, (0.25 * 100_000.0 / 8.0).ln())
+  sample = weighed(broke + log_new)
+  expect sample.mean(i => if i < 8 { 1.0 } else { 0.0 }).trusted().is_near(0.2, 0.02)
+  expect sample.effective_size < 250.0
+}
+
+test "smoothing doesn't give weight to draws that are all but impossible" {
+  // The tail has 300 draws, so it reaches 50 of those.
+  noise = normal_draws(10_000, 0.0, 1)
+  sample = weighed(List.filled_by(10_000, i => 0.1 * noise[i] - if i < 250 { 0.0 } else { 50.0 }))
+  expect sample.mean(i => if i < 250 { 0.0 } else { 1.0 }).trusted() < 1e-15
+}
