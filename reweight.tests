@@ -544,3 +544,31 @@ test "smoothing doesn't give weight to draws that are all but impossible" {
   sample = weighed(List.filled_by(10_000, i => 0.1 * noise[i] - if i < 250 { 0.0 } else { 50.0 }))
   expect sample.mean(i => if i < 250 { 0.0 } else { 1.0 }).trusted() < 1e-15
 }
+
+test "a reliable probability is within noise of what the raw weights say" (
+  clusters: List<Cluster>,
+  seed: Int,
+) {
+  var rng = random.new(seed), log_new = List.filled_by(3000, _ => 0.3 * rng.normal())
+  var ends: List<Int> = [0, log_new.size]
+  for cluster in clusters.first_items(3) {
+    for _ in 0..Int(cluster.count) {
+      log_new.push(F64(cluster.height) / 16.0 + F64(cluster.spread) / 128.0 * rng.float())
+    }
+
+    ends.push(log_new.size)
+  }
+
+  sample = weighed(log_new, Options { threshold: each(0.7, infinity) })
+  total = math.sum(sample.raw_weights)
+  raw = sample.raw_weights.map(weight => weight / total)
+  for at in 1..ends.size {
+    is_inside = List.filled_by(raw.size, i => if ends[at - 1] <= i < ends[at] { 1.0 } else { 0.0 })
+    :reliable(probability) = sample.mean(i => is_inside[i]) else return
+    plain = math.dot(raw, is_inside)
+
+    // The usual standard error of a weighted mean, by the larger of each draw's two weights.
+    errors = List.filled_by(raw.size, i => max(raw[i], sample.weights[i]) * (is_inside[i] - plain))
+    expect probability.is_near(plain, 2.5 * math.dot(errors, errors).sqrt() + 1e-12)
+  }
+}
