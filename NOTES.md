@@ -9,6 +9,9 @@
 - **Can a draw be worth more than an independent one?** Not here, since rule 5 would fail. A chain's
   `efficiency` can really be a little above 1, so up to 10 counts as 1. More than that is refused, as
   it's likely an effective size that wasn't divided by the chain's length.
+- **What if the largest weights don't follow a Pareto curve?** Smoothing them would break rule 7, so
+  the raw weights are used, and judged as usual. The alternative is to smooth anyway and mark the
+  answers unreliable, which would refuse many that are right.
 
 ## Rules that must always hold
 1. Smoothing never reverses the order of two weights.
@@ -18,6 +21,7 @@
 5. An answer that rests on a handful of draws is never called reliable, unless the caller lowers the
    minimum effective size.
 6. Input that makes no sense is refused with its position, and never turns into a number.
+7. Smoothing never moves a reliable answer by more than about two standard errors.
 
 ## Other rules
 - A log density of NaN or +infinity is refused. So is -infinity under the draw's own run, which
@@ -32,6 +36,9 @@
   weight that spreading adds or removes doesn't stay in the smoothed weights.
 - If the tail's weights are all equal, as when nothing changed, it's `:flat`, and isn't heavy.
 - A heavy tail is still smoothed, unless it's too wide to fit in floats. Its shape is then infinity.
+- Any other tail is left as it is if smoothing would change it too much: if the squares of the weights'
+  changes, each over the larger of its two weights, add up to more than 4/efficiency. Its shape is
+  still reported.
 - If there are several reasons for doubt, the first in README.md's table is given.
 - A run is inconsistent if the number of draws that the old densities attribute to it is over five
   standard deviations from its size. Those are wider at a lower efficiency. The doubt names the first

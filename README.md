@@ -45,6 +45,9 @@ then from two. Build it with `stet build demo/main.stet -o tmp/demo`.
 Means, percentiles and resampled draws come as an `Estimate`. Match on it, or call `trusted()`, or
 call `regardless()` to get the value whatever the verdict.
 
+The largest weights don't always follow a Pareto curve, as when they fall in two groups. If smoothing
+could then move an answer by over two standard errors, it's skipped, unless the tail is heavy.
+
 ## Several runs
 Each `Run` has its `draws`, their `log_new`, and in `log_old` their log densities under *every*
 run's assumptions. The runs are weighed as one mixture, so they can differ in size, and each can
@@ -83,7 +86,8 @@ others. Each rule holds from one run or several.
 | A draw's raw weight is exp(`log_new` - `log_old`), scaled so that the largest ratio gives 1. For several runs, the old density is mixed from each run's size and its density at that draw. | The accuracy of `exp` and `ln`, and adding up the mixture's terms. |
 | Smoothing never reverses the order of two weights, and equal weights stay equal. | The smoothed values, and that they add up to 1. |
 | An impossible draw has a weight of exactly 0. Changing the value of a draw that has no weight changes no mean or percentile. | |
-| A mean or a percentile is worked out from the smoothed weights, and each percentile is the value of a draw that has weight. They fail exactly when such a draw's value is NaN, or for a mean, infinite. | A mean's arithmetic, and which value a percentile picks. |
+| `weights` are the smoothed ones, unless the tail isn't heavy and the check for a poor fit fails. Then they're the raw ones, rescaled. | That check, and so how far smoothing can move an answer. |
+| A mean or a percentile is worked out from `weights`, and each percentile is the value of a draw that has weight. They fail exactly when such a draw's value is NaN, or for a mean, infinite. | A mean's arithmetic, and which value a percentile picks. |
 | The tail is `:flat` only if the five largest raw weights tie, and the rest of it ties with those or with the largest weight outside it. It's `:too_short` only if it has under five weights, or its fifth ties with that one outside it. Otherwise its shape is the one that was fitted to the largest raw weights. | The tail's length, the spreading of ties, and the fit. |
 | If that shape is above the threshold, every mean, percentile and resample is marked unreliable. The verdict is the first row of the table above that applies, by the caller's options, and reliable if none does. An efficiency above 1 adds nothing. | Working out the effective sizes, the default threshold (which is proved to be at most 0.7) and whether a run is inconsistent. So it's only tested that a handful of draws is never called reliable. |
 | Resampling returns exactly the requested number of draws, each an original one that has weight. | How often each is picked. |

@@ -55,7 +55,7 @@ pub type Sample<T: Owned> {
   pub readonly draws: List<T>,
   // Each draw's weight before smoothing, scaled so that the largest is 1.
   pub readonly raw_weights: List<F64>,
-  // Each draw's weight after smoothing. They add up to 1.
+  // Each draw's weight after any smoothing. They add up to 1.
   pub readonly weights: List<F64>,
   pub readonly tail: Tail,
   // About how many independent draws from the new distribution would be as good as these.
@@ -247,11 +247,18 @@ fn weigh<T: Owned>(
   claim result.follows(options, input_doubt)
 
   smoothed = smoothing.smooth(raw_weights, options.draw_worth())
-  weights = normalized(smoothed.weights)
-  effective_size = options.draw_worth() * effective_count(smoothed.weights)
-  raw_effective_size = options.draw_worth() * effective_count(raw_weights)
   weighted_draws = raw_weights.count(weight => weight > 0.0)
   threshold = options.threshold else verdict.default_threshold(weighted_draws)
+
+  // A curve that doesn't fit the tail would make answers wrong with no sign in the verdict, so the
+  // raw weights are used then. A heavy tail is always smoothed, since it's marked unreliable.
+  is_smoothed = (smoothed.tail is :pareto(shape) and shape > threshold)
+    or smoothing.is_within_noise(raw_weights, smoothed.weights, options.draw_worth())
+  chosen = if is_smoothed { smoothed.weights } else { raw_weights }
+
+  weights = normalized(chosen)
+  effective_size = options.draw_worth() * effective_count(chosen)
+  raw_effective_size = options.draw_worth() * effective_count(raw_weights)
   doubt = verdict.judge(smoothed.tail, threshold, effective_size, options.min_effective_size)
     else verdict.judge_unsmoothed(raw_effective_size, options.min_effective_size)
     else input_doubt
@@ -290,16 +297,19 @@ pub spec fn Sample.follows(self, options: Options, input_doubt: Doubt?) -> Bool 
   smoothed = smoothing.smooth(@raw_weights, worth)
   raw_size = worth * effective_count(@raw_weights)
   minimum = options.min_effective_size
+  is_heavy = @tail is :pareto(shape) and shape > @threshold
+  fits = smoothing.is_within_noise(@raw_weights, smoothed.weights, worth)
+  used = if is_heavy or fits { smoothed.weights } else { @raw_weights }
   identical(@tail, smoothed.tail)
-    and identical(@weights, normalized(smoothed.weights))
-    and identical(@effective_size, worth * effective_count(smoothed.weights))
+    and identical(@weights, normalized(used))
+    and identical(@effective_size, worth * effective_count(used))
     and (if options.threshold is some(chosen) {
       @threshold == chosen
     } else {
       @threshold <= 0.7
         and @threshold == verdict.default_threshold(@raw_weights.count(weight => weight > 0.0))
     })
-    and (if @tail is :pareto(shape) and shape > @threshold {
+    and (if is_heavy {
       @doubt is some(:heavy_tail(_, _))
     } else if @tail is :too_short {
       @doubt is some(:unknown_tail)

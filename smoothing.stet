@@ -5,7 +5,7 @@ part proofs/smoothing
 
 // What the largest weights look like.
 pub type Tail =
-  // They follow a Pareto curve with this shape, often called k. The larger, the heavier.
+  // The Pareto curve that fits them best has this shape, often called k. The larger, the heavier.
   | pareto(F64)
   // They're all equal, so there's nothing to smooth.
   | flat
@@ -22,6 +22,10 @@ const shortest_tail = 5
 // Weights within this fraction of each other count as equal. Subtracting two log densities leaves
 // rounding noise, and a curve that's fitted to noise can have any shape.
 const tie_tolerance = 1.5e-8
+
+// How many standard errors smoothing may move an answer by. A tail that does follow a Pareto curve,
+// with a shape up to 0.7, hardly ever needs more.
+const allowed_errors = 2.0
 
 pub spec fn are_weights(weights: [F64]) -> Bool {
   every i in 0..weights.size { 0.0 <= weights[i] <= 1.0 }
@@ -109,6 +113,19 @@ pub fn smooth(raw: [F64], efficiency: F64) -> Smoothed {
 
   expected = expected_weights(levels, size, curve, cutoff)
   Smoothed { weights: replace_tail(raw, levels, expected), tail: :pareto(curve.shape) }
+}
+
+// Whether smoothing changed the weights by no more than chance could explain. The root of the sum
+// of their squared relative changes is the most standard errors that any weighted total can have
+// moved by (Cauchy-Schwarz).
+pub fn is_within_noise(raw: [F64], smoothed: [F64], efficiency: F64) -> Bool {
+  var squares = 0.0
+  for i, weight in raw {
+    if smoothed[i] == weight { continue }
+    squares += ((smoothed[i] - weight) / max(smoothed[i], weight)).powi(2)
+  }
+
+  (squares * efficiency).sqrt() <= allowed_errors
 }
 
 fn positive_ascending(raw: [F64]) -> List<F64> {

@@ -166,3 +166,22 @@ test "a Pareto tail keeps its total weight, however coarse its ties" {
   expect smoothed.tail is :pareto(_)
   expect (math.sum(smoothed.weights[..size]) / math.sum(raw[..size])).is_near(1.0, 0.05)
 }
+
+test "smoothing may move a total by two standard errors, which are wider for a chain" {
+  // Halving or doubling a weight changes it by half of the larger, so 16 of them make two errors.
+  (efficiency, most) = each((1.0, 16), (0.25, 64))
+  changed = each(0.25, 1.0)
+  for count in [most, most + 1] {
+    raw = List.filled(count, 0.5) + [0.0, 0.1]
+    expect is_within_noise(raw, List.filled(count, changed) + [0.0, 0.1], efficiency)
+      == (count == most)
+  }
+}
+
+test "a tail that does follow a Pareto curve is within noise of it" {
+  shape = each(0.2, 0.5, 0.7)
+  for seed in 0..30 {
+    raw = pareto_weights(2000, shape, seed)
+    expect is_within_noise(raw, smooth(raw, 1.0).weights, 1.0)
+  }
+}
