@@ -572,3 +572,13 @@ test "a reliable probability is within noise of what the raw weights say" (
     expect probability.is_near(plain, 2.5 * math.dot(errors, errors).sqrt() + 1e-12)
   }
 }
+
+test "a heavy tail of discrete draws is unreliable" {
+  // Each further fault is five times as rare, and has the weight that makes the tail's shape 0.8.
+  var log_new = List<F64>()
+  for faults, times in [16_000, 3200, 640, 128, 26, 5, 1] {
+    log_new.grow_by(times, 0.8 * 5.0.ln() * F64(faults))
+  }
+
+  expect weighed(log_new).mean(i => F64(i)) is :unreliable(_, :heavy_tail(_, _))
+}
