@@ -53,10 +53,12 @@ test "it finds the shape of the tail" {
 }
 
 test "it finds the shape of a tail of discrete draws" {
-  // Each level has half the draws of the one below, and 2^shape times its weight.
+  // Each level is `rarity` times as rare as the one below, and has rarity^shape times its weight.
+  count = each(8000, 20_000, 50_000)
+  rarity = each(2.0, 3.0, 5.0, 7.0, 10.0)
   shape = each(0.3, 0.6, 0.9)
-  levels = List.filled_by(8000, i => (8000.0 / (F64(i) + 0.5)).log2().floor())
-  raw = levels.map(level => (shape * level).exp2())
+  levels = List.filled_by(count, i => ((F64(count) / (F64(i) + 0.5)).ln() / rarity.ln()).floor())
+  raw = levels.map(level => rarity.pow(shape * level))
   expect shape_of(relative(raw)).is_near(shape, 0.1)
 }
 
