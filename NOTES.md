@@ -32,8 +32,9 @@
 - The tail is the largest min(n/5, 3 sqrt(n/efficiency)) weights, rounded up, of the n draws that have
   weight, less any that tie with the next one down. With fewer than five it isn't fitted.
 - Weights within 1.5 parts in 10^8 count as tied. Tied weights in the tail get one smoothed weight.
-  They're spread out for the fit, so with ties the shape differs from the published method's. The
-  weight that spreading adds or removes doesn't stay in the smoothed weights.
+  For the fit they're spread along a power of their rank, so with ties the shape differs from the
+  published method's, and a few steep steps can count as a heavy tail. The weight that spreading adds
+  or removes doesn't stay in the smoothed weights.
 - If the tail's weights are all equal, as when nothing changed, it's `:flat`, and isn't heavy.
 - A heavy tail is still smoothed, unless it's too wide to fit in floats. Its shape is then infinity.
 - Any other tail is left as it is if smoothing would change it too much: if the squares of the weights'

@@ -111,7 +111,7 @@ pub fn smooth(raw: [F64], efficiency: F64) -> Smoothed {
   curve = pareto.fit(spread[1..].map(weight => weight - cutoff))
     else return Smoothed { weights: raw, tail: :pareto(F64.infinity()) }
 
-  expected = expected_weights(levels, size, curve, cutoff)
+  expected = expected_weights(levels, spread, curve)
   Smoothed { weights: replace_tail(raw, levels, expected), tail: :pareto(curve.shape) }
 }
 
@@ -165,40 +165,52 @@ fn top_levels(ascending: [F64], count: Int) -> List<Level> {
   levels
 }
 
-// Returns the cutoff and then the tail in ascending order, with each level's weights spread up to
-// halfway toward its neighbors. A weight that has no tie stays where it is. The fit assumes that
-// there are no ties, and without this it takes a heavy tail of discrete draws for a light one.
+// Returns the cutoff and then the tail in ascending order, with each level's weights spread toward
+// its neighbors. The fit assumes that there are no ties, and without this it takes a heavy tail of
+// discrete draws for a light one.
 fn spread_ties(levels: [Level]) -> List<F64> {
   last = levels.size - 1
-  var spread: List<F64> = [spread_weight(levels, last, levels[last].count - 1)]
-  for at in reverse 0..last {
-    for rank in 0..levels[at].count { spread.push(spread_weight(levels, at, rank)) }
+  var spread = List<F64>(), above = 0
+  for at, level in levels {
+    // Of the last level, only the largest is needed, as the cutoff.
+    count = if at == last { 1 } else { level.count }
+    for nth in 0..count { spread.push(spread_weight(levels, at, above, nth)) }
+    above += level.count
   }
 
-  spread
+  spread.reversed()
 }
 
-fn spread_weight(levels: [Level], at: Int, rank: Int) -> F64 {
+// Returns the nth largest weight of a level that has `above` draws above it. The level's own weight
+// is at its middle rank, so one that has no tie stays where it is. From there to a neighbor's
+// middle, weight is a power of rank, as it is in a Pareto tail.
+fn spread_weight(levels: [Level], at: Int, above: Int, nth: Int) -> F64 {
   level = levels[at]
-  offset = midpoint(rank, level.count) - 0.5
-  neighbor = levels.get(if offset < 0.0 { at + 1 } else { at - 1 }) else return level.weight
-  level.weight + (neighbor.weight - level.weight) * offset.abs()
+  rank = F64(above + nth) + 0.5
+  middle = F64(above) + F64(level.count) / 2.0
+  side = if rank > middle { 1 } else { -1 }
+  neighbor = levels.get(at + side) else return level.weight
+  neighbor_middle = middle + F64(side * (level.count + neighbor.count)) / 2.0
+  progress = (rank / middle).ln() / (neighbor_middle / middle).ln()
+  level.weight * (neighbor.weight / level.weight).pow(progress)
 }
 
-// Returns the weight that the curve expects at each level of the tail, which has `size` weights.
+// Returns the weight that the curve expects at each level of the tail. It was fitted to `spread`.
 // Tied weights share the mean of their quantiles, so that the order of the draws doesn't matter.
-fn expected_weights(levels: [Level], size: Int, curve: Pareto, cutoff: F64) -> List<F64> {
-  var expected = List<F64>(), below = size
-  for at, level in levels[..levels.size - 1] {
+fn expected_weights(levels: [Level], spread: [F64], curve: Pareto) -> List<F64> {
+  cutoff = spread[0]
+  tail = spread[1..]
+  var expected = List<F64>(), below = tail.size
+  for level in levels[..levels.size - 1] {
     below -= level.count
-    var fitted = 0.0, spread = 0.0
-    for rank in 0..level.count {
-      fitted += cutoff + curve.quantile(midpoint(below + rank, size))
-      spread += spread_weight(levels, at, rank)
+    var fitted_total = 0.0, spread_total = 0.0
+    for rank in below..below + level.count {
+      fitted_total += cutoff + curve.quantile(midpoint(rank, tail.size))
+      spread_total += tail[rank]
     }
 
-    // Spreading changes a level's weight if its neighbors aren't equally far, so that's undone.
-    expected.push(fitted * (level.weight / spread))
+    // Spreading changes a level's total weight, so that's undone.
+    expected.push(fitted_total * (level.weight / spread_total))
   }
 
   expected

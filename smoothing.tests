@@ -126,14 +126,19 @@ test "weights tie within 1.5 parts in 10^8" {
   expect smooth(raw, 1.0).tail == if gap < 1.5e-8 { Tail.flat } else { Tail.too_short }
 }
 
-test "ties are spread evenly, to halfway toward their neighbors" {
+test "ties are spread along the power of rank that joins their levels' middles" {
+  // The middle ranks are 1, 4 and 16, and the weights there are 1 / sqrt(rank).
   levels = [
     Level { weight: 1.0, count: 2 },
     Level { weight: 0.5, count: 4 },
-    Level { weight: 0.25, count: 2 },
+    Level { weight: 0.25, count: 20 },
   ]
 
-  expect spread_ties(levels) == [0.3125, 0.40625, 0.46875, 0.5625, 0.6875, 0.875, 1.0]
+  // The largest has no neighbor above it to be spread toward.
+  expected = [6.5, 5.5, 4.5, 3.5, 2.5, 1.5, 1.0].map(rank => 1.0 / rank.sqrt())
+  spread = spread_ties(levels)
+  expect spread.size == expected.size
+  for i, weight in spread { expect weight.is_near(expected[i], 1e-15) }
 }
 
 test "tied weights share the mean of their quantiles, less what spreading added" {
@@ -143,12 +148,12 @@ test "tied weights share the mean of their quantiles, less what spreading added"
     Level { weight: 0.25, count: 9 },
   ]
 
-  // This curve is uniform from 0 to 0.8. Spreading takes the middle level's mean from 18/36 to
-  // 19/36.
-  expected = expected_weights(levels, 4, Pareto { shape: -1.0, scale: 0.8 }, 0.25)
+  // This curve is uniform from 0 to 0.8, and spreading took the middle level's total to 1.6.
+  spread: List<F64> = [0.25, 0.4, 0.5, 0.7, 1.0]
+  expected = expected_weights(levels, spread, Pareto { shape: -1.0, scale: 0.8 })
   expect expected.size == 2
     and expected[0].is_near(0.95, 1e-15)
-    and expected[1].is_near(0.55 * 18.0 / 19.0, 1e-15)
+    and expected[1].is_near(0.55 * 1.5 / 1.6, 1e-15)
 }
 
 test "a Pareto tail keeps its total weight, however coarse its ties" {
@@ -166,7 +171,10 @@ test "a Pareto tail keeps its total weight, however coarse its ties" {
   size = raw.count(each => each > cutoff)
   smoothed = smooth(raw, 1.0)
   expect smoothed.tail is :pareto(_)
-  expect (math.sum(smoothed.weights[..size]) / math.sum(raw[..size])).is_near(1.0, 0.05)
+
+  // The prior pulls in a tail that's this short and heavy, and by as much if it has no ties.
+  kept = if size == 21 and shape == 0.7 { 0.93 } else { 1.0 }
+  expect (math.sum(smoothed.weights[..size]) / math.sum(raw[..size])).is_near(kept, 0.025)
 }
 
 test "smoothing may move a total by two standard errors, which are wider for a chain" {
