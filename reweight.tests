@@ -582,3 +582,38 @@ test "a heavy tail of discrete draws is unreliable" {
 
   expect weighed(log_new).mean(i => F64(i)) is :unreliable(_, :heavy_tail(_, _))
 }
+
+// Ways for some draws' log densities to be awkward.
+type Oddity = barely_a_float | few_steps | nearly_tied | any_bits | ruled_out | spread_out
+
+fn Oddity.log_density(self, scale: F64, edit rng: random.Rng) -> F64 {
+  match self {
+    :barely_a_float => -745.5 + scale * rng.float()
+    :few_steps => scale * F64(rng.below(4))
+    :nearly_tied => 1e-8 * scale * rng.normal()
+    :any_bits => F64.from_bits(rng.next())
+    :ruled_out => impossible
+    :spread_out => scale * rng.normal()
+  }
+}
+
+test "any mix of awkward weights gives usable answers" (
+  groups: List<(Oddity, u8, i8)>,
+  efficiency: Efficiency,
+  threshold: Limit,
+  seed: Int,
+) {
+  var rng = random.new(seed), log_new: List<F64> = [0.0]
+  for (oddity, count, log_scale) in groups.first_items(4) {
+    scale = (F64(log_scale) / 20.0).exp()
+    values = List.filled_by(Int(count), _ => oddity.log_density(scale, edit rng))
+    log_new.append(values.filter(value => value < infinity))
+  }
+
+  sample = weighed(log_new, Options { efficiency, threshold })
+  expect math.sum(sample.weights).is_near(1.0, 1e-12)
+  expect sample.effective_size <= F64(log_new.size) + 1e-9
+  ends = sample.percentiles([0.0, 100.0], i => log_new[i]).regardless()
+  expect ends[0] > impossible and ends[0] <= sample.mean(i => log_new[i]).regardless() <= ends[1]
+  expect sample.resample(5, seed).regardless().all(i => log_new[i] > impossible)
+}
