@@ -36,3 +36,8 @@ test "a mean stays between its values, though the weights' total is rounded" {
   weight = each(0.5 - F64.epsilon(), 0.5 + F64.epsilon())
   expect mean(List.filled(2, Weighted { value, weight })) == value
 }
+
+test "16.1 percent of 1,000 draws is 161 of them" {
+  items = List.filled_by(1000, i => Weighted { value: F64(i + 1), weight: 0.001 })
+  expect percentiles(items, [16.1]) == [161.0]
+}
