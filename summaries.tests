@@ -17,8 +17,12 @@ test "percentiles agree with repeating each value as often as its weight" (
 }
 
 test "equal weights give the ordinary percentiles, whatever their rounding" {
-  items = List.filled_by(100, i => Weighted { value: F64(100 - i), weight: 0.01 })
-  for percent in 1..=100 { expect percentiles(items, [F64(percent)]) == [F64(percent)] }
+  count = each(100, 1000, 3000, 10_000)
+  items = List.filled_by(count, i => Weighted { value: F64(count - i), weight: 1.0 / F64(count) })
+  found = percentiles(items, List.filled_by(10_001, hundredths => F64(hundredths) / 100.0))
+  for hundredths, value in found {
+    expect value == F64(max((hundredths * count).ceil_div(10_000), 1))
+  }
 }
 
 test "the ends are the least and greatest values, however small their weights" {
