@@ -47,7 +47,9 @@ pub fn percentiles(take items: List<Weighted>, percents: [Percent]) -> List<F64>
   percents.map(percent => {
     // The last weights may be too small to change the total.
     if percent == 100.0 { return items[last].value }
-    items[totals[..last].partition_point(total => total * 100.0 < percent * totals[last])].value
+
+    // A share that's exactly the percent, such as 16.1, is rounded to the same float that it was.
+    items[totals[..last].partition_point(total => total * 100.0 / totals[last] < percent)].value
   })
 }
 
