@@ -162,6 +162,10 @@ pub fn Sample.percentile(self, percent: Percent, quantity: fn(T) -> F64) -> Esti
     fails InvalidValue {
   claim succeeds
     == every i in 0..@draws.size { @weights[i] == 0.0 or not quantity(@draws[i]).is_nan() }
+  claim if fails error {
+    @weights[error.draw] > 0.0 and quantity(@draws[error.draw]).is_nan()
+  }
+
   claim if succeeds { identical(result.doubt(), @doubt) }
   claim if succeeds {
     any i in 0..@draws.size {
@@ -310,13 +314,15 @@ pub spec fn Sample.follows(self, options: Options, input_doubt: Doubt?) -> Bool 
         and @threshold == verdict.default_threshold(@raw_weights.count(weight => weight > 0.0))
     })
     and (if is_heavy {
-      @doubt is some(:heavy_tail(_, _))
+      @doubt is some(:heavy_tail(reported, limit))
+        and identical(@tail, :pareto(reported))
+        and limit == @threshold
     } else if @tail is :too_short {
       @doubt is some(:unknown_tail)
     } else if @effective_size < minimum {
-      @doubt is some(:few_effective_draws(_, _))
+      @doubt == :few_effective_draws(@effective_size, minimum)
     } else if raw_size < minimum {
-      @doubt is some(:dominant_draws(_, _))
+      @doubt == :dominant_draws(raw_size, minimum)
     } else {
       identical(@doubt, input_doubt)
     })

@@ -35,6 +35,10 @@ pub type Estimate<T: Owned> = reliable(T) | unreliable(T, Doubt)
 // Returns the answer, or fails if it's unreliable.
 pub fn Estimate.trusted(take self) -> T fails Doubt {
   claim succeeds == (old self is :reliable(_))
+  claim if succeeds { old self is :reliable(value) and identical(result, value) }
+  claim if fails error {
+    old self is :unreliable(_, doubt) and identical(error, doubt)
+  }
 
   match take self {
     :reliable(value) => value
