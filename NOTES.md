@@ -4,14 +4,23 @@
 - **What is "the threshold"?** The spec gives no number. The package uses the one from the paper on
   Pareto smoothed importance sampling: 0.7, or less for a small sample. A caller can set another.
 - **What does the user know of several earlier runs?** The package asks for each draw's log density
-  under every run's assumptions, with their normalizing constants. It doesn't estimate those.
+  under every run's assumptions, with their normalizing constants. It doesn't estimate those, and
+  misses one that's left out if the runs barely overlap. The alternative is to doubt all such runs,
+  including the correct ones.
 - **Is resampling with replacement?** Yes, since nothing else can return any number that's requested.
 - **Can a draw be worth more than an independent one?** Not here, since rule 5 would fail. A chain's
   `efficiency` can really be a little above 1, so up to 10 counts as 1. More than that is refused, as
-  it's likely an effective size that wasn't divided by the chain's length.
+  it's likely an effective size that wasn't divided by the chain's length. An undivided size of 8
+  still passes, and its answers are called reliable. The alternative is to refuse anything above 1.
 - **What if the largest weights don't follow a Pareto curve?** Smoothing them would break rule 7, so
   the raw weights are used, and judged as usual. The alternative is to smooth anyway and mark the
   answers unreliable, which would refuse many that are right.
+- **May smoothing remove a lone draw that has a tenth of the weight?** It does, and the answer is
+  reliable if the effective size was still 100 before smoothing. Two to four draws can lose more
+  between them. They may be luck, or the only sign of a rare outcome. The alternative is to doubt any
+  sample whose effective size is multiplied by smoothing, say tenfold.
+- **Is a bounded tail with a few steep steps heavy?** It can be, since the draws can't show that it
+  ends there. The alternative is an option by which the caller says that the weights are bounded.
 
 ## Rules that must always hold
 1. Smoothing never reverses the order of two weights.
@@ -26,7 +35,7 @@
 ## Other rules
 - A log density of NaN or +infinity is refused. So is -infinity under the draw's own run, which
   couldn't have produced it, even if the new assumptions rule that draw out too.
-- A draw whose weight is too small for a float, under about e^-745 of the largest, counts as having none.
+- A draw whose weight is too small for a float, under about e^-745 of the total, counts as having none.
 - A quantity isn't called for a draw that has no weight. For any other draw, NaN fails a mean or a
   percentile, and an infinity fails a mean.
 - The tail is the largest min(n/5, 3 sqrt(n/efficiency)) weights, rounded up, of the n draws that have
