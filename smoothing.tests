@@ -40,11 +40,28 @@ fn plain_smooth(raw: [F64]) -> (List<F64>, F64) {
   (weights, curve.shape)
 }
 
+// Random weights can be close enough to tie, so this moves any such weight down a little.
+fn untied(take weights: List<F64>) -> List<F64> {
+  order = List.filled_by(weights.size, i => i).sorted_by(i => -weights[i])
+  for at in 1..order.size {
+    weights[order[at]] = min(weights[order[at]], weights[order[at - 1]] * (1.0 - 2e-8))
+  }
+
+  weights
+}
+
 test "without ties it agrees with the published method" (seed: Int, extra: u8) {
-  raw = pareto_weights(21 + 2 * Int(extra), each(0.2, 0.7, 2.0, 9.0), seed)
+  raw = untied(pareto_weights(21 + 2 * Int(extra), each(0.2, 0.7, 2.0, 9.0), seed))
   (weights, shape) = plain_smooth(raw)
   expect shape_of(raw).is_near(shape, 1e-9)
   for i, weight in smooth(raw, 1.0).weights { expect weight.is_near(weights[i], 1e-9 * weight) }
+}
+
+test "a chance tie barely changes the shape" {
+  raw = pareto_weights(395, 0.2, 523)
+  expect untied(raw) != raw
+  expect shape_of(raw).is_near(plain_smooth(raw).1, 1e-4)
+  expect shape_of(untied(raw)).is_near(plain_smooth(untied(raw)).1, 1e-9)
 }
 
 test "it finds the shape of the tail" {
