@@ -617,3 +617,36 @@ test "any mix of awkward weights gives usable answers" (
   expect ends[0] > impossible and ends[0] <= sample.mean(i => log_new[i]).regardless() <= ends[1]
   expect sample.resample(5, seed).regardless().all(i => log_new[i] > impossible)
 }
+
+const ordinary_count = 20_000
+
+// The new log densities of draws that have a light tail, and then of a rare outcome's.
+fn with_rare(rare: [F64]) -> List<F64> {
+  List.filled_by(ordinary_count, i => F64(i) / F64(ordinary_count)) + rare
+}
+
+fn rare_indicator(draw: Int) -> F64 {
+  if draw < ordinary_count { 0.0 } else { 1.0 }
+}
+
+test "two draws that have a tenth of the raw weight can't settle a probability" {
+  sample = weighed(with_rare([7.5, 7.6]))
+  expect sample.mean(rare_indicator) is :unreliable(_, _)
+}
+
+test "over many runs, a failure that the draws show is never reliably near 0" {
+  // A failure rate of 0.0001 is raised a thousandfold, so the truth is 0.091. Another input changes
+  // a little too.
+  var shown = 0, near_zero = 0
+  for seed in 0..40 {
+    var rng = random.new(seed)
+    failures = List.filled_by(20_000, _ => if rng.float() < 0.0001 { 1.0 } else { 0.0 })
+    if not failures.has(1.0) { continue }
+    shown += 1
+    sample = weighed(failures.map(failure => failure * 1000.0.ln() + 0.3 * rng.normal()))
+    if sample.mean(i => failures[i]) is :reliable(rate) and rate < 0.01 { near_zero += 1 }
+  }
+
+  expect shown >= 30
+  expect near_zero == 0
+}
