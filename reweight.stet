@@ -100,6 +100,7 @@ pub fn from_run<T: Owned>(
 
   claim if succeeds { densities.are_ratios(result.raw_weights, log_old, log_new) }
   claim if succeeds { result.follows(options, none) }
+  claim if succeeds { result.doubts_inflation(options) }
 
   densities.check_run(0, draws.size, log_old, log_new)
   weigh(draws, densities.ratios(log_old, log_new), none, options)
@@ -125,6 +126,7 @@ pub fn from_runs<T: Owned>(take runs: List<Run<T>>, options: Options = Options {
   }
 
   claim if succeeds { result.ignores_impossible(log_new) }
+  claim if succeeds { result.doubts_inflation(options) }
 
   claim if succeeds and mixture.combine(old runs, min(options.efficiency, 1.0)) returns mixed {
     mixture.are_mixed(mixed.log_old, old runs)
@@ -292,6 +294,12 @@ pub spec fn Sample.ignores_impossible(self, log_new: [F64]) -> Bool {
   @weights.size == log_new.size and every i in 0..log_new.size {
     if log_new[i] == -F64.infinity() { @weights[i] == 0.0 }
   }
+}
+
+// It isn't reliable if smoothing multiplied its effective size by more than 4.
+pub spec fn Sample.doubts_inflation(self, options: Options) -> Bool {
+  raw_size = min(options.efficiency, 1.0) * effective_count(@raw_weights)
+  if @effective_size > 4.0 * raw_size { @doubt is not none }
 }
 
 // The tail, the weights and the effective size are those of the raw weights, and the sample was

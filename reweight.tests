@@ -650,3 +650,20 @@ test "over many runs, a failure that the draws show is never reliably near 0" {
   expect shown >= 30
   expect near_zero == 0
 }
+
+test "smoothing moves a reliable probability no further than its effective size suggests" (
+  heights: List<u8>,
+  seed: Int,
+) {
+  var rng = random.new(seed)
+  rare = heights.first_items(6).map(height => 3.0 + F64(height) / 40.0)
+  log_new = rare + List.filled_by(5000, _ => 0.3 * rng.normal())
+  options = Options { efficiency: each(1.0, 0.5), min_effective_size: each(100.0, 0.0) }
+  sample = weighed(log_new, options)
+  :reliable(probability) = sample.mean(i => if i < rare.size { 1.0 } else { 0.0 }) else return
+  plain = math.sum(sample.raw_weights[..rare.size]) / math.sum(sample.raw_weights)
+
+  // That's two standard errors of the difference, if the raw weights are half as precise as the
+  // user is told: 2 sqrt(1 + 2^2).
+  expect probability.is_near(plain, 4.5 / sample.effective_size.sqrt())
+}
