@@ -268,6 +268,7 @@ fn weigh<T: Owned>(
   doubt = verdict.judge(smoothed.tail, threshold, effective_size, options.min_effective_size)
     else verdict.judge_unsmoothed(raw_effective_size, options.min_effective_size)
     else input_doubt
+    else verdict.judge_inflation(effective_size, raw_effective_size)
   Sample { draws, raw_weights, weights, tail: smoothed.tail, effective_size, threshold, doubt }
 }
 
@@ -331,6 +332,8 @@ pub spec fn Sample.follows(self, options: Options, input_doubt: Doubt?) -> Bool 
       @doubt == :few_effective_draws(@effective_size, minimum)
     } else if raw_size < minimum {
       @doubt == :dominant_draws(raw_size, minimum)
+    } else if input_doubt is none and @effective_size > 4.0 * raw_size {
+      @doubt == :inflated_size(@effective_size, raw_size)
     } else {
       identical(@doubt, input_doubt)
     })

@@ -334,7 +334,9 @@ test "the size before smoothing is judged by the caller's efficiency and minimum
   // These minimums are on both sides of the default.
   efficiency = each(1.0, 0.25)
   size = efficiency * raw_size
-  expect weighed(log_new, Options { efficiency, min_effective_size: size - 0.01 }).doubt is none
+  lenient = Options { efficiency, min_effective_size: size - 0.01 }
+  expect weighed(log_new, lenient).doubt is some(:inflated_size(_, before))
+    and before.is_near(size, 1e-6)
   strict = Options { efficiency, min_effective_size: size + 0.01 }
   expect weighed(log_new, strict).doubt is some(:dominant_draws(reported, minimum))
     and reported.is_near(size, 1e-6)
@@ -629,9 +631,68 @@ fn rare_indicator(draw: Int) -> F64 {
   if draw < ordinary_count { 0.0 } else { 1.0 }
 }
 
+// The sizes are rounded to two places.
+fn is_inflated(doubt: Doubt?, size: F64, raw_size: F64) -> Bool {
+  doubt is some(:inflated_size(after, before))
+    and after.is_near(size, 0.005)
+    and before.is_near(raw_size, 0.005)
+}
+
 test "two draws that have a tenth of the raw weight can't settle a probability" {
   sample = weighed(with_rare([7.5, 7.6]))
-  expect sample.mean(rare_indicator) is :unreliable(_, _)
+  doubt = sample.doubt else panic("it's reliable")
+  expect is_inflated(doubt, 18_483.07, 198.89)
+
+  mean = sample.mean(rare_indicator)
+  expect mean is :unreliable(_, _) and mean.doubt() == doubt
+  expect mean.trusted() fails :inflated_size(_, _)
+  expect mean.regardless().is_near(0.00019, 0.000005)
+  expect sample.percentile(50.0, rare_indicator) == :unreliable(0.0, doubt)
+  draws = sample.resample(10, 1)
+  expect draws.doubt() == doubt and draws.regardless().size == 10
+}
+
+test "a lone draw is doubted once smoothing it multiplies the effective size by over 4" {
+  expect is_inflated(weighed(with_rare([6.1])).doubt, 18_483.89, 4613.20)
+  sample = weighed(with_rare([6.05]))
+  expect sample.doubt is none and sample.effective_size.is_near(18_483.89, 0.005)
+  expect effective_count(sample.raw_weights).is_near(4965.01, 0.005)
+}
+
+test "both sizes allow for a chain's efficiency" {
+  chain = Options { efficiency: 0.5 }
+  expect is_inflated(weighed(with_rare([6.2]), chain).doubt, 9241.47, 1980.91)
+  sample = weighed(with_rare([6.0]), chain)
+  expect sample.doubt is none and sample.effective_size.is_near(9241.49, 0.005)
+  expect (0.5 * effective_count(sample.raw_weights)).is_near(2666.82, 0.005)
+}
+
+test "a dominant draw is the earlier doubt, and no limits make its sample reliable" {
+  log_new = with_rare([8.5])
+  expect weighed(log_new).doubt is some(:dominant_draws(size, minimum))
+    and size.is_near(63.71, 0.005)
+    and minimum == 100.0
+  lenient = Options { min_effective_size: 0.0, threshold: each(none, some(infinity)) }
+  expect is_inflated(weighed(log_new, lenient).doubt, 18_483.54, 63.71)
+}
+
+test "five rare draws that keep their raw weights are reliable" {
+  sample = weighed(with_rare([7.0, 7.1, 7.2, 7.3, 7.4]))
+  expect sample.weights == normalized(sample.raw_weights)
+  expect sample.mean(rare_indicator).trusted().is_near(0.16447, 0.000005)
+  expect sample.effective_size.is_near(180.01, 0.005)
+}
+
+test "several runs are doubted for an inflated size, after their own doubt" {
+  log_new = with_rare([7.5, 7.6])
+  var runs = [log_new[..10_000], log_new[10_000..]].map(part => {
+    zeros = List.filled(part.size, 0.0)
+    Run<F64> { draws: zeros, log_old: [zeros, zeros], log_new: part }
+  })
+
+  expect is_inflated(from_runs(runs).doubt, 18_483.07, 198.89)
+  for edit run in runs { run.log_old[1] = List.filled(run.draws.size, 1.0) }
+  expect from_runs(runs).doubt == :inconsistent_run(0)
 }
 
 test "over many runs, a failure that the draws show is never reliably near 0" {

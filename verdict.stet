@@ -1,6 +1,9 @@
 // Decides whether answers can be trusted, and marks them so.
 import ./smoothing { Tail }
 
+// How many times its size before smoothing a reliable sample's effective size may be.
+const allowed_inflation = 4.0
+
 // A reason not to trust an answer.
 pub type Doubt =
   // The tail's shape, and then the threshold that it's above.
@@ -13,6 +16,8 @@ pub type Doubt =
   | dominant_draws(F64, F64)
   // This run's draws don't fit the old log densities. Some run's may lack a normalizing constant.
   | inconsistent_run(Int)
+  // The effective sample size, and then what it was before smoothing, which is far less.
+  | inflated_size(F64, F64)
 
 Doubt is Shown {
   fn text(self) -> Text {
@@ -25,6 +30,7 @@ Doubt is Shown {
         "before smoothing the effective sample size is {size.to_fixed(1)}, which is under {minimum}"
       :inconsistent_run(run) =>
         "run {run} doesn't fit the old log densities, which may lack their normalizing constants"
+      :inflated_size(size, raw_size) => "smoothing took much of the weight from a few draws, so the effective sample size is {size.to_fixed(1)}, up from {raw_size.to_fixed(1)}"
     }
   }
 }
@@ -90,6 +96,16 @@ pub fn judge(tail: Tail, threshold: F64, effective_size: F64, min_effective_size
 pub fn judge_unsmoothed(effective_size: F64, min_effective_size: F64) -> Doubt? {
   if effective_size < min_effective_size {
     :dominant_draws(effective_size, min_effective_size)
+  } else {
+    none
+  }
+}
+
+// Smoothing can take the weight of a few draws even if the sample was large enough before it. The
+// draws can't show whether that weight was luck, or the only sign of a rare outcome.
+pub fn judge_inflation(effective_size: F64, raw_effective_size: F64) -> Doubt? {
+  if effective_size > allowed_inflation * raw_effective_size {
+    :inflated_size(effective_size, raw_effective_size)
   } else {
     none
   }

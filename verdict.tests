@@ -15,6 +15,12 @@ test "a heavy tail is the first reason for doubt, and a limit itself is allowed"
   expect judge(:too_short, 0.7, 900.0, 20.0) == :unknown_tail
 }
 
+test "smoothing may multiply the effective size by exactly 4" {
+  expect judge_inflation(800.0, 200.0) is none
+  expect judge_inflation(800.000000001, 200.0) == :inflated_size(800.000000001, 200.0)
+  expect judge_inflation(200.0, 900.0) is none
+}
+
 test "an unreliable answer has to be asked for by name" {
   expect mark(5, none).trusted() == 5
   expect mark(5, :unknown_tail).trusted() fails :unknown_tail
@@ -31,4 +37,6 @@ test "each doubt explains itself" {
   )
   expect "{Doubt.dominant_draws(1.3, 100.0)}".contains("is 1.3, which is under 100")
   expect "{Doubt.inconsistent_run(2)}".starts_with("run 2 doesn't fit")
+  expect "{Doubt.inflated_size(18_483.07, 198.89)}"
+    == "smoothing took much of the weight from a few draws, so the effective sample size is 18483.1, up from 198.9"
 }
