@@ -15,10 +15,6 @@
 - **What if the largest weights don't follow a Pareto curve?** Smoothing them would break rule 7, so
   the raw weights are used, and judged as usual. The alternative is to smooth anyway and mark the
   answers unreliable, which would refuse many that are right.
-- **May smoothing remove a lone draw that has a tenth of the weight?** It does, and the answer is
-  reliable if the effective size was still 100 before smoothing. Two to four draws can lose more
-  between them. They may be luck, or the only sign of a rare outcome. The alternative is to doubt any
-  sample whose effective size is multiplied by smoothing, say tenfold.
 - **Is a bounded tail with a few steep steps heavy?** It can be, since the draws can't show that it
   ends there. The alternative is an option by which the caller says that the weights are bounded.
 
@@ -31,6 +27,7 @@
    minimum effective size.
 6. Input that makes no sense is refused with its position, and never turns into a number.
 7. Smoothing never moves a reliable answer by more than about two standard errors.
+8. A sample whose effective size smoothing multiplied by more than 4 never gives a reliable estimate.
 
 ## Other rules
 - A log density of NaN or +infinity is refused. So is -infinity under the draw's own run, which

@@ -66,6 +66,7 @@ by itself.
 | `:few_effective_draws` | The effective sample size is under 100. |
 | `:dominant_draws` | It was under 100 before smoothing, which hid a few draws that had much of the weight. |
 | `:inconsistent_run` | Several runs' old densities don't fit their draws, as when a constant is missing. A small error isn't seen, nor even a large one between runs that barely overlap, such as normal distributions five deviations apart. |
+| `:inflated_size` | The effective sample size is more than 4 times what it was before smoothing, which took much of the weight from a few draws. The doubt has the size after and then the size before, both allowing for `efficiency`. No option turns it off. |
 
 Both constructors take `Options`, with `threshold`, `min_effective_size`, and the `efficiency` of a
 Markov chain's correlated draws. That's its effective sample size divided by its length. Above 1 it
@@ -73,8 +74,11 @@ counts as 1, and above 10 it's invalid.
 
 The verdict judges the weights, and it's a statistical test that can be wrong. It can't see outcomes
 that the old assumptions never produce. Nor does it judge your question: a very rare event, or the
-mean of a quantity with a heavy tail of its own, needs more draws than it asks for. An outcome that
-under five draws show can be smoothed away, even if it has a tenth of the raw weight.
+mean of a quantity with a heavy tail of its own, needs more draws than it asks for.
+
+A rare outcome can be missing from the draws, or be smoothed away while the effective size grows by
+a factor of 4 or less, and the answer is then still called reliable. For example, one draw in 20,001
+that has 1.2% of the raw weight can be left with 0.009%, at a factor of 3.7.
 
 ## What's proved
 The proofs are about calls that don't panic. The generic code is proved for the types of draw and the
@@ -91,6 +95,7 @@ others. Each rule holds from one run or several.
 | A mean or a percentile is worked out from `weights`, and each percentile is the value of a draw that has weight. They fail exactly when such a draw's value is NaN, or for a mean, infinite. | A mean's arithmetic, and which value a percentile picks. |
 | The tail is `:flat` only if the five largest raw weights tie, and the rest of it ties with those or with the largest weight outside it. It's `:too_short` only if it has under five weights, or its fifth ties with that one outside it. Otherwise its shape is the one that was fitted to the largest raw weights. | The tail's length, the spreading of ties, and the fit. |
 | If that shape is above the threshold, every mean, percentile and resample is marked unreliable. The verdict is the first row of the table above that applies, by the caller's options, and reliable if none does. It reports the numbers that it was judged by. An efficiency above 1 adds nothing. | Working out the effective sizes, the default threshold (which is proved to be at most 0.7) and whether a run is inconsistent. So it's only tested that a handful of draws is never called reliable. |
+| If the effective size is more than 4 times what it was before smoothing, no mean, percentile or resample is reliable, whatever the options are. | Working out the two sizes. |
 | Resampling returns exactly the requested number of draws, each an original one that has weight. | How often each is picked. |
 
 The tests use known distributions, plain versions of the formulas, generated input and a repeated

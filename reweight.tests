@@ -657,6 +657,10 @@ test "a lone draw is doubted once smoothing it multiplies the effective size by 
   sample = weighed(with_rare([6.05]))
   expect sample.doubt is none and sample.effective_size.is_near(18_483.89, 0.005)
   expect effective_count(sample.raw_weights).is_near(4965.01, 0.005)
+
+  // Below that factor it's still smoothed away, as README.md warns.
+  expect normalized(sample.raw_weights)[ordinary_count].is_near(0.012, 0.0005)
+  expect sample.mean(rare_indicator).trusted().is_near(0.00009, 0.000005)
 }
 
 test "both sizes allow for a chain's efficiency" {
