@@ -1,10 +1,7 @@
 # Notes
 
 ## Open questions about the spec
-- **Is the cost of rule 8 acceptable near the threshold?** It was accepted as about 2% of the samples
-  that would otherwise be reliable. That holds for Pareto weights up to a shape of 0.5, but from 0.6
-  to 0.7 it's 5 to 6% with 20,000 draws, and 5 to 9% with 100,000. The rule applies to them as it does
-  to any other. The alternative is a larger factor, which would miss more rare outcomes.
+None.
 
 ## Rules that must always hold
 1. Smoothing never reverses the order of two weights.
@@ -16,6 +13,10 @@
 6. Input that makes no sense is refused with its position, and never turns into a number.
 7. Smoothing never moves a reliable answer by more than about two standard errors.
 8. A sample whose effective size smoothing multiplied by more than 4 never gives a reliable estimate.
+9. Every interval contains its estimate, which is exactly the plain mean or percentile, or the
+   difference of the two plain means.
+10. An interval is never reliable if a sample behind it is doubted, or its own size is 0 or under the
+    minimum.
 
 ## Other rules
 - A log density of NaN or +infinity is refused. So is -infinity under the draw's own run, which
@@ -44,3 +45,21 @@
   such run, which may only overlap the one that lacks its constant.
 - A run may be empty, as long as another isn't.
 - Resampling is with replacement.
+- The factor in rule 8 is 4 even near the threshold, where it doubts up to 9% of the samples that
+  would otherwise be reliable.
+- A confidence level is a percent above 0 and below 100, and 95 by default. z is its two-sided normal
+  value.
+- An interval gives each draw a term, which is 0 if the draw has no weight. The standard error is
+  sqrt(sum of squared terms / efficiency). The answer's own size is efficiency * (sum of absolute
+  terms)^2 / (sum of squared terms), or 0 if every term is 0.
+- For a mean, a term is weight * (value - mean), and the interval is z errors on each side.
+- For a change, a term is the sample's term less the baseline's at the same position. It goes by the
+  lower of their efficiencies and the higher of their minimum effective sizes.
+- A change checks the two lengths, then the sample's values, and then the baseline's.
+- For a percentile at share p, a term is weight * (1 - p) below it and -weight * p above it. A draw at
+  exactly that value is split in the proportion that puts p of the weight below, and each part adds
+  its share of its own absolute and squared term. The interval is the percentiles at p - z errors and
+  p + z errors, with those shares kept within 0 and 1.
+- An interval's doubt is the first of the sample's, the baseline's, a tail shape above 0.5 (the
+  sample's first) and a thin answer.
+- Very large or small values give the intervals, own sizes and verdicts that ordinary ones do.
