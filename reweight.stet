@@ -4,16 +4,20 @@
 pub module
 
 import math
+import ./confidence
 import ./densities
+import ./intervals
 import ./mixture
 import ./resampling
 import ./smoothing { are_weights, keeps_order }
 import ./summaries { Weighted, weighted }
 import ./verdict
 
+pub type Confidence = confidence.Confidence
 pub type Doubt = verdict.Doubt
 pub type Estimate<T: Owned> = verdict.Estimate<T>
 pub type InputError = densities.InputError
+pub type MeanInterval = intervals.MeanInterval
 pub type Percent = summaries.Percent
 pub type Position = densities.Position
 pub type Run<T: Owned> = mixture.Run<T>
@@ -62,7 +66,11 @@ pub type Sample<T: Owned> {
   pub readonly effective_size: F64,
   // The heaviest tail shape that's trusted.
   pub readonly threshold: F64,
-  // The verdict, which every estimate carries. It's none if they're reliable.
+  // The efficiency that it was weighed with, counted as at most 1.
+  pub readonly efficiency: F64,
+  // The smallest effective size that's trusted, of the sample or of an interval.
+  pub readonly min_effective_size: F64,
+  // The verdict, which every estimate carries. If it's none, only an interval can be unreliable.
   pub readonly doubt: Doubt?,
 }
   claim @weights.size == @draws.size
@@ -225,6 +233,24 @@ pub fn Sample.resample<T: Owned + Copy>(self, count: Size, seed: Int) -> Estimat
   verdict.mark(picks.map(at => @draws[at]), @doubt)
 }
 
+// Estimates a mean as `mean` does, with its standard error and an interval at `level` percent.
+pub fn Sample.mean_interval(
+  self,
+  quantity: fn(T) -> F64,
+  level: Confidence = 95.0,
+) -> Estimate<MeanInterval> fails InvalidValue {
+  items = @weighted_values(quantity, value => value.is_finite())
+  interval =
+    intervals.around(summaries.mean(items), intervals.mean_terms(items), @efficiency, level)
+  verdict.mark(interval, @interval_doubt(interval.effective_size))
+}
+
+fn Sample.interval_doubt(self, own_size: F64) -> Doubt? {
+  @doubt
+    else verdict.judge_steadiness(@tail)
+    else verdict.judge_thinness(own_size, @min_effective_size)
+}
+
 fn Sample.weighted_values(
   self,
   quantity: fn(T) -> F64,
@@ -269,7 +295,17 @@ fn weigh<T: Owned>(
     else verdict.judge_unsmoothed(raw_effective_size, options.min_effective_size)
     else input_doubt
     else verdict.judge_inflation(effective_size, raw_effective_size)
-  Sample { draws, raw_weights, weights, tail: smoothed.tail, effective_size, threshold, doubt }
+  Sample {
+    draws,
+    raw_weights,
+    weights,
+    tail: smoothed.tail,
+    effective_size,
+    threshold,
+    efficiency: options.draw_worth(),
+    min_effective_size: options.min_effective_size,
+    doubt,
+  }
 }
 
 fn normalized(weights: [F64]) -> List<F64> {

@@ -4,6 +4,9 @@ import ./smoothing { Tail }
 // How many times its size before smoothing a reliable sample's effective size may be.
 const allowed_inflation = 4.0
 
+// The heaviest tail whose weights have a variance, which a standard error relies on.
+const steady_shape = 0.5
+
 // A reason not to trust an answer.
 pub type Doubt =
   // The tail's shape, and then the threshold that it's above.
@@ -18,6 +21,10 @@ pub type Doubt =
   | inconsistent_run(Int)
   // The effective sample size, and then what it was before smoothing, which is far less.
   | inflated_size(F64, F64)
+  // The tail's shape, which is too heavy for an interval.
+  | unsteady_error(F64)
+  // An answer's own effective size, which is 0 or below the minimum, and then that minimum.
+  | thin_answer(F64, F64)
 
 Doubt is Shown {
   fn text(self) -> Text {
@@ -31,6 +38,9 @@ Doubt is Shown {
       :inconsistent_run(run) =>
         "run {run} doesn't fit the old log densities, which may lack their normalizing constants"
       :inflated_size(size, raw_size) => "smoothing took much of the weight from a few draws, so the effective sample size is {size.to_fixed(1)}, up from {raw_size.to_fixed(1)}"
+      :unsteady_error(shape) => "the weights' tail has shape {shape.to_fixed(2)}, and above {steady_shape} a few large weights make the error bar unsteady"
+      :thin_answer(size, minimum) if size == 0.0 => "no draw shows how far off this answer could be, so its own effective size is 0, and min_effective_size is {minimum}"
+      :thin_answer(size, minimum) => "this answer rests on too few draws: its own effective size is {size.to_fixed(1)}, and min_effective_size is {minimum}"
     }
   }
 }
@@ -106,6 +116,21 @@ pub fn judge_unsmoothed(effective_size: F64, min_effective_size: F64) -> Doubt? 
 pub fn judge_inflation(effective_size: F64, raw_effective_size: F64) -> Doubt? {
   if effective_size > allowed_inflation * raw_effective_size {
     :inflated_size(effective_size, raw_effective_size)
+  } else {
+    none
+  }
+}
+
+// An interval asks more of the tail than an estimate does, whatever the caller's threshold is.
+pub fn judge_steadiness(tail: Tail) -> Doubt? {
+  if tail is :pareto(shape) and shape > steady_shape { :unsteady_error(shape) } else { none }
+}
+
+// A size of 0 is thin at any minimum, since an error of 0 may only mean that no draw showed the
+// outcome.
+pub fn judge_thinness(own_size: F64, min_effective_size: F64) -> Doubt? {
+  if own_size == 0.0 or own_size < min_effective_size {
+    :thin_answer(own_size, min_effective_size)
   } else {
     none
   }

@@ -40,3 +40,23 @@ test "each doubt explains itself" {
   expect "{Doubt.inflated_size(18_483.07, 198.89)}"
     == "smoothing took much of the weight from a few draws, so the effective sample size is 18483.1, up from 198.9"
 }
+
+test "an interval allows a shape of exactly 0.5, and a size of exactly the minimum" {
+  expect judge_steadiness(:pareto(0.5)) is none and judge_steadiness(:flat) is none
+  expect judge_steadiness(:pareto(0.500001)) == :unsteady_error(0.500001)
+  expect judge_thinness(100.0, 100.0) is none
+  expect judge_thinness(99.99, 100.0) == :thin_answer(99.99, 100.0)
+  for minimum in [100.0, 0.0, -1.0] {
+    expect judge_thinness(0.0, minimum) == :thin_answer(0.0, minimum)
+  }
+}
+
+test "an interval's doubts explain themselves" {
+  expect "{Doubt.unsteady_error(0.591)}"
+    == "the weights' tail has shape 0.59, and above 0.5 a few large weights make the error bar unsteady"
+  expect "{Doubt.thin_answer(15.984, 100.0)}"
+    == "this answer rests on too few draws: its own effective size is 16.0, and min_effective_size is 100"
+  expect "{Doubt.thin_answer(0.0, 0.0)}".starts_with(
+    "no draw shows how far off this answer could be"
+  )
+}

@@ -1,0 +1,46 @@
+// Samples for the tests of intervals. Their old log densities are 0, and draw i has the value i.
+import reweight { Doubt, Options, Run, Sample }
+
+pub fn weighed(log_new: [F64], options: Options = Options {}) -> Sample<F64> {
+  draws = List.filled_by(log_new.size, i => F64(i))
+  reweight.from_run(draws, List.filled(draws.size, 0.0), log_new, options)
+}
+
+pub fn unchanged(count: Size, options: Options = Options {}) -> Sample<F64> {
+  weighed(List.filled(count, 0.0), options)
+}
+
+// 4,000 draws whose weights have a Pareto tail of this shape.
+pub fn pareto_tailed(shape: F64, options: Options = Options {}) -> Sample<F64> {
+  weighed(List.filled_by(4000, i => -shape * ((F64(i) + 0.5) / 4000.0).ln()), options)
+}
+
+// 400 draws as two runs of 200. They're inconsistent unless `log_second` is 0.
+pub fn two_runs(log_second: F64) -> Sample<F64> {
+  zeros = List.filled(200, 0.0)
+  reweight.from_runs([0, 200].map(start => Run {
+    draws: List.filled_by(200, i => F64(start + i)),
+    log_old: [zeros, List.filled(200, log_second)],
+    log_new: zeros,
+  }))
+}
+
+pub fn parity(draw: F64) -> F64 { draw.floor_mod(2.0) }
+
+pub fn indicator(is_true: Bool) -> F64 {
+  if is_true { 1.0 } else { 0.0 }
+}
+
+// Whether a number rounds to a figure that's written out, such as "5.7735".
+pub fn rounds_to(number: F64, figure: Str) -> Bool {
+  (_, places) = figure.cut('.')
+  number.to_fixed(places?.size else 0) == figure
+}
+
+pub fn is_thin(doubt: Doubt?, size: Str, minimum: F64) -> Bool {
+  doubt is some(:thin_answer(own_size, limit)) and rounds_to(own_size, size) and limit == minimum
+}
+
+pub fn is_unsteady(doubt: Doubt?, shape: Str) -> Bool {
+  doubt is some(:unsteady_error(reported)) and rounds_to(reported, shape)
+}
