@@ -63,3 +63,5 @@ None.
 - An interval's doubt is the first of the sample's, the baseline's, a tail shape above 0.5 (the
   sample's first) and a thin answer.
 - Very large or small values give the intervals, own sizes and verdicts that ordinary ones do.
+  A change, an error or an end that's too large for a float is infinite. If the change is, so are both
+  of its ends. If the error is, the interval is every number.

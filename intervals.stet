@@ -3,7 +3,7 @@ import math
 import ./confidence { Confidence }
 import ./summaries { Weighted }
 
-// A mean, with an interval of z standard errors on each side.
+// A mean or a change in one, with an interval of z standard errors on each side.
 pub data MeanInterval {
   value: F64,
   standard_error: F64,
@@ -38,16 +38,53 @@ pub fn mean_terms(items: [Weighted]) -> Terms {
   Terms { scaled, exponent }
 }
 
+// Given the terms of the draws that have weight, returns those of all the draws. The rest have 0.
+pub fn Terms.by_position(self, weights: [F64]) -> Terms {
+  var scaled = List.filled(weights.size, 0.0), next = 0
+  for draw, weight in weights {
+    if weight == 0.0 { continue }
+    scaled[draw] = @scaled[next]
+    next += 1
+  }
+
+  Terms { scaled, exponent: @exponent }
+}
+
+pub fn Terms.minus(self, other: Terms) -> Terms {
+  require @scaled.size == other.scaled.size
+
+  // A constant has no terms, so its scale mustn't push the other's out of a float's range.
+  exponent = if @are_zero() {
+    other.exponent
+  } else if other.are_zero() {
+    @exponent
+  } else {
+    max(@exponent, other.exponent)
+  }
+
+  scaled = List.filled_by(@scaled.size, i => {
+    @scaled[i].ldexp(@exponent - exponent) - other.scaled[i].ldexp(other.exponent - exponent)
+  })
+
+  Terms { scaled, exponent }
+}
+
+fn Terms.are_zero(self) -> Bool { @scaled.all(term => term == 0.0) }
+
 // Puts an interval around a value that has these terms.
 pub fn around(value: F64, terms: Terms, efficiency: F64, level: Confidence) -> MeanInterval {
   noise = measure(terms.scaled, efficiency)
   standard_error = noise.standard_error.ldexp(terms.exponent)
-  z = confidence.normal_value(level)
+  (low, high) = ends(value, standard_error, confidence.normal_value(level))
+  MeanInterval { value, standard_error, low, high, effective_size: noise.effective_size }
+}
+
+fn ends(value: F64, standard_error: F64, z: F64) -> (F64, F64) {
+  // A change can be infinite too, and infinity less infinity would be NaN.
+  if standard_error == F64.infinity() { return (-F64.infinity(), F64.infinity()) }
 
   // An end may fit in a float even if z errors don't.
-  low = standard_error.mul_add(-z, value)
-  high = standard_error.mul_add(z, value)
-  MeanInterval { value, standard_error, low, high, effective_size: noise.effective_size }
+  (standard_error.mul_add(-z, value), standard_error.mul_add(z, value))
 }
 
 fn measure(terms: [F64], efficiency: F64) -> Noise {

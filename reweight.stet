@@ -54,6 +54,24 @@ InvalidValue is Shown {
   fn text(self) -> Text { "the quantity is NaN or infinite for draw {@draw}" }
 }
 
+// Why a sample can't be compared with a baseline.
+pub type ChangeError =
+  // How many draws the sample has, and then how many the baseline has.
+  | different_lengths(Int, Int)
+  | in_sample(InvalidValue)
+  | in_baseline(InvalidValue)
+
+ChangeError is Shown {
+  fn text(self) -> Text {
+    match self {
+      :different_lengths(sample, baseline) =>
+        "the sample has {sample} draws, but the baseline has {baseline}"
+      :in_sample(invalid) => "{invalid} of the sample"
+      :in_baseline(invalid) => "{invalid} of the baseline"
+    }
+  }
+}
+
 // Draws with weights that make them stand for the new distribution.
 pub type Sample<T: Owned> {
   pub readonly draws: List<T>,
@@ -243,6 +261,41 @@ pub fn Sample.mean_interval(
   interval =
     intervals.around(summaries.mean(items), intervals.mean_terms(items), @efficiency, level)
   verdict.mark(interval, @interval_doubt(interval.effective_size))
+}
+
+// Estimates this sample's mean less the baseline's, with its standard error and an interval at
+// `level` percent. Draws are paired by position, so that the noise that they share cancels.
+pub fn Sample.change_from(
+  self,
+  baseline: Sample<T>,
+  quantity: fn(T) -> F64,
+  level: Confidence = 95.0,
+) -> Estimate<MeanInterval> fails ChangeError {
+  if @draws.size != baseline.draws.size {
+    fail :different_lengths(@draws.size, baseline.draws.size)
+  }
+
+  items = @weighted_values(quantity, value => value.is_finite()) catch e { fail :in_sample(e) }
+  baseline_items = baseline.weighted_values(quantity, value => value.is_finite()) catch e {
+    fail :in_baseline(e)
+  }
+
+  terms = intervals.mean_terms(items).by_position(@weights)
+  baseline_terms = intervals.mean_terms(baseline_items).by_position(baseline.weights)
+  interval = intervals.around(
+    summaries.mean(items) - summaries.mean(baseline_items),
+    terms.minus(baseline_terms),
+    min(@efficiency, baseline.efficiency),
+    level,
+  )
+
+  minimum = max(@min_effective_size, baseline.min_effective_size)
+  doubt = @doubt
+    else baseline.doubt
+    else verdict.judge_steadiness(@tail)
+    else verdict.judge_steadiness(baseline.tail)
+    else verdict.judge_thinness(interval.effective_size, minimum)
+  verdict.mark(interval, doubt)
 }
 
 fn Sample.interval_doubt(self, own_size: F64) -> Doubt? {

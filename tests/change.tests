@@ -1,0 +1,145 @@
+import reweight { ChangeError, InvalidValue, Options, Sample, impossible }
+import ./helpers {
+  is_thin, is_unsteady, pareto_tailed, parity, rounds_to, two_runs, unchanged, weighed,
+}
+
+// The last 100 of 1,000 draws are a tenth likelier.
+fn nudged(options: Options = Options {}) -> Sample<F64> {
+  weighed(List.filled(900, 0.0) + List.filled(100, 1.1.ln()), options)
+}
+
+fn without_first_hundred() -> Sample<F64> {
+  weighed(List.filled(100, impossible) + List.filled(900, 0.0))
+}
+
+test "a change is far more precise than either mean, since their noise cancels" {
+  before = unchanged(1000).mean_interval(x => x).trusted()
+  after = nudged().mean_interval(x => x).trusted()
+  expect rounds_to(before.value, "499.5") and rounds_to(before.standard_error, "9.1287")
+  expect rounds_to(after.value, "503.9554") and rounds_to(after.standard_error, "9.2636")
+  expect nudged().change_from(unchanged(1000), x => x).trusted().value == after.value - before.value
+
+  scale = each(1.0, 1e200, 1e-200)
+  change = nudged().change_from(unchanged(1000), x => x * scale).trusted()
+  expect rounds_to(change.value / scale, "4.4554")
+  expect rounds_to(change.standard_error / scale, "0.38033")
+  expect rounds_to(change.low / scale, "3.7100") and rounds_to(change.high / scale, "5.2009")
+  expect rounds_to(change.effective_size, "346.40")
+}
+
+test "swapping the two samples changes only the sign" {
+  forward = nudged().change_from(unchanged(1000), x => x, level: 99.0).trusted()
+  back = unchanged(1000).change_from(nudged(), x => x, level: 99.0).trusted()
+  expect rounds_to(back.value, "-4.4554") and rounds_to(back.high, "-3.4758")
+  expect back.standard_error == forward.standard_error
+  expect back.low == -forward.high and back.high == -forward.low
+}
+
+test "a change goes by the lower efficiency and the higher minimum" {
+  chain = Options { efficiency: 0.5 }
+  for change in [
+    nudged(chain).change_from(unchanged(1000), x => x),
+    nudged().change_from(unchanged(1000, chain), x => x),
+  ] {
+    expect rounds_to(change.trusted().standard_error, "0.53787")
+  }
+
+  strict = Options { min_effective_size: 400.0 }
+  expect is_thin(nudged(strict).change_from(unchanged(1000), x => x).doubt(), "346.40", 400.0)
+  expect is_thin(nudged().change_from(unchanged(1000, strict), x => x).doubt(), "346.40", 400.0)
+}
+
+test "a sample against itself gives 0, and is thin" {
+  change = nudged().change_from(nudged(), x => x)
+  expect change.regardless().value == 0.0 and change.regardless().standard_error == 0.0
+  expect change.doubt() == :thin_answer(0.0, 100.0)
+}
+
+test "samples of different lengths are refused, before any value is looked at" {
+  expect nudged().change_from(unchanged(400), x => x) fails :different_lengths(1000, 400)
+  expect unchanged(400).change_from(nudged(), _ => F64.nan()) fails :different_lengths(400, 1000)
+}
+
+test "draws stay paired when some have no weight" {
+  change = without_first_hundred().change_from(unchanged(1000), x => x).trusted()
+  expect rounds_to(change.value, "50.0000") and rounds_to(change.standard_error, "4.8305")
+  expect rounds_to(change.effective_size, "347.14")
+}
+
+test "an unusable value is named with its sample, and the baseline is checked last" {
+  bad = each(F64.nan(), F64.infinity())
+  (some_draws, all_draws) = (without_first_hundred(), unchanged(1000))
+  expect some_draws.change_from(all_draws, x => if x == 3.0 { bad } else { x }) fails :in_baseline(
+    InvalidValue { draw: 3 }
+  )
+  expect all_draws.change_from(some_draws, x => if x == 3.0 { bad } else { x }) fails :in_sample(
+    InvalidValue { draw: 3 }
+  )
+  expect some_draws.change_from(all_draws, _ => bad) fails :in_sample(InvalidValue { draw: 100 })
+  expect some_draws.change_from(some_draws, x => if x == 3.0 { bad } else { x }) succeeds
+}
+
+test "each error of a change says what's wrong, and where" {
+  invalid = InvalidValue { draw: 3 }
+  expect "{ChangeError.different_lengths(1000, 400)}"
+    == "the sample has 1000 draws, but the baseline has 400"
+  expect "{ChangeError.in_sample(invalid)}"
+    == "the quantity is NaN or infinite for draw 3 of the sample"
+  expect "{ChangeError.in_baseline(invalid)}"
+    == "the quantity is NaN or infinite for draw 3 of the baseline"
+}
+
+test "either sample's tail gives a change its verdict" {
+  shape = each(0.4, 0.6, 0.9)
+  (tailed, flat) = (pareto_tailed(shape), unchanged(4000))
+  doubt = tailed.mean_interval(parity).doubt()
+  expect tailed.change_from(flat, parity).doubt() == doubt
+  expect flat.change_from(tailed, parity).doubt() == doubt
+}
+
+test "the sample's doubt is first, then the baseline's, and then their shapes in that order" {
+  (heavy, heavier) = (pareto_tailed(0.9), pareto_tailed(1.2))
+  expect heavy.change_from(heavier, parity).doubt() == heavy.doubt
+  expect heavier.change_from(heavy, parity).doubt() == heavier.doubt
+  expect pareto_tailed(0.6).change_from(heavy, parity) is :unreliable(_, :heavy_tail(_, _))
+  expect is_unsteady(pareto_tailed(0.6).change_from(pareto_tailed(0.65), parity).doubt(), "0.591")
+  lighter = pareto_tailed(0.55)
+  expect lighter.tail is :pareto(shape)
+    and lighter.change_from(pareto_tailed(0.6), parity).doubt() == :unsteady_error(shape)
+}
+
+test "either sample may be from several runs" {
+  sample = weighed(List.filled_by(400, i => F64(i) / 400.0))
+  expect sample.change_from(two_runs(0.0), x => x) == sample.change_from(unchanged(400), x => x)
+  expect sample.change_from(two_runs(1.0), x => x).doubt() == :inconsistent_run(0)
+  expect two_runs(1.0).change_from(sample, x => x).doubt() == :inconsistent_run(0)
+}
+
+fn equally_weighted(draws: [F64], options: Options = Options {}) -> Sample<F64> {
+  zeros = List.filled(draws.size, 0.0)
+  reweight.from_run(copy draws, zeros, zeros, options)
+}
+
+test "each sample's values come from its own draws, however far apart their sizes are" {
+  small = equally_weighted(List.filled_by(400, i => F64(i) * 1e-200))
+  constant = equally_weighted(List.filled(400, 1e200))
+  for change in [small.change_from(constant, x => x), constant.change_from(small, x => x)] {
+    expect change.trusted().value.abs() == 1e200
+    expect rounds_to(change.trusted().standard_error / 1e-200, "5.7735")
+  }
+
+  tripled = equally_weighted(List.filled_by(400, i => F64(i) * 3e-200))
+  expect rounds_to(tripled.change_from(small, x => x).trusted().standard_error / 2e-200, "5.7735")
+}
+
+test "a change that's too large for a float is infinite, and inside its interval" {
+  values = List.filled_by(400, i => 1e308 + F64(i) * 1e305)
+  baseline = equally_weighted(values.map(x => -x))
+  change = equally_weighted(values).change_from(baseline, x => x).regardless()
+  expect change.value == F64.infinity() and change.low == change.value == change.high
+  expect rounds_to(change.standard_error / 2e305, "5.7735")
+
+  chain = equally_weighted(values, Options { efficiency: 1e-300 })
+  vague = chain.change_from(baseline, x => x).regardless()
+  expect vague.low == -F64.infinity() and vague.high == F64.infinity()
+}
