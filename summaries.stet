@@ -41,16 +41,28 @@ pub fn percentiles(take items: List<Weighted>, percents: [Percent]) -> List<F64>
     any item in old items { identical(value, item.value) }
   }
 
+  ranking = Ranking.new(items)
+  percents.map(percent => ranking.percentile(percent))
+}
+
+// Weighted values in ascending order, from which any percentile is quick to find.
+pub type Ranking { pub readonly items: List<Weighted>, totals: List<F64> }
+
+pub fn Ranking.new(take items: List<Weighted>) -> Ranking {
+  require not items.is_empty()
+
   items.sort_by(item => item.value)
   totals = running_totals(items.map(item => item.weight))
-  last = items.size - 1
-  percents.map(percent => {
-    // The last weights may be too small to change the total.
-    if percent == 100.0 { return items[last].value }
+  Ranking { items, totals }
+}
 
-    // A share that's exactly the percent, such as 16.1, is rounded to the same float that it was.
-    items[totals[..last].partition_point(total => total * 100.0 / totals[last] < percent)].value
-  })
+pub fn Ranking.percentile(self, percent: Percent) -> F64 {
+  // The last weights may be too small to change the total.
+  last = @items.size - 1
+  if percent == 100.0 { return @items[last].value }
+
+  // A share that's exactly the percent, such as 16.1, is rounded to the same float that it was.
+  @items[@totals[..last].partition_point(total => total * 100.0 / @totals[last] < percent)].value
 }
 
 // The totals are in units of the largest weight, so that equal weights add up without rounding.
