@@ -1,7 +1,7 @@
 // Standard errors and intervals, from a term for each draw that says how much it sways the answer.
 import math
 import ./confidence { Confidence }
-import ./summaries { Weighted }
+import ./summaries { Percent, Ranking, Weighted }
 
 // A mean or a change in one, with an interval of z standard errors on each side.
 pub data MeanInterval {
@@ -13,8 +13,20 @@ pub data MeanInterval {
   effective_size: F64,
 }
 
+// A percentile, with an interval whose ends are percentiles too.
+pub data PercentileInterval {
+  value: F64,
+  low: F64,
+  high: F64,
+  // About how many independent draws this answer rests on.
+  effective_size: F64,
+}
+
 // Each term is one of `scaled` times 2^exponent, and so may be too large or too small for a float.
 pub data Terms { scaled: List<F64>, exponent: Int }
+
+// A draw's term, and how much of the draw has it. That share is positive.
+data Part { term: F64, share: F64 = 1.0 }
 
 data Noise { standard_error: F64, effective_size: F64 }
 
@@ -73,7 +85,7 @@ fn Terms.are_zero(self) -> Bool { @scaled.all(term => term == 0.0) }
 
 // Puts an interval around a value that has these terms.
 pub fn around(value: F64, terms: Terms, efficiency: F64, level: Confidence) -> MeanInterval {
-  noise = measure(terms.scaled, efficiency)
+  noise = measure(terms.scaled.map(term => Part { term }), efficiency)
   standard_error = noise.standard_error.ldexp(terms.exponent)
   (low, high) = ends(value, standard_error, confidence.normal_value(level))
   MeanInterval { value, standard_error, low, high, effective_size: noise.effective_size }
@@ -87,14 +99,66 @@ fn ends(value: F64, standard_error: F64, z: F64) -> (F64, F64) {
   (standard_error.mul_add(-z, value), standard_error.mul_add(z, value))
 }
 
-fn measure(terms: [F64], efficiency: F64) -> Noise {
-  largest = terms.map(term => term.abs()).max() else panic("some draw has a weight")
+// Returns a percentile, between those that are z errors of its share below and above it.
+pub fn of_percentile(
+  ranking: Ranking,
+  percent: Percent,
+  efficiency: F64,
+  level: Confidence,
+) -> PercentileInterval {
+  value = ranking.percentile(percent)
+  noise = measure(percentile_parts(ranking.items, percent, value), efficiency)
+  margin = 100.0 * confidence.normal_value(level) * noise.standard_error
+  low = ranking.percentile(max(percent - margin, 0.0))
+  high = ranking.percentile(min(percent + margin, 100.0))
+  PercentileInterval { value, low, high, effective_size: noise.effective_size }
+}
+
+// Splits the draws into parts that count as below the percentile, and parts that count as above it.
+fn percentile_parts(items: [Weighted], percent: Percent, value: F64) -> List<Part> {
+  // In units of the largest weight, equal weights add up without rounding.
+  unit = items.map(item => item.weight).max() else panic("some draw has a weight")
+  below = math.sum_of(items, item => if item.value < value { item.weight / unit } else { 0.0 })
+  tied = math.sum_of(items, item => if item.value == value { item.weight / unit } else { 0.0 })
+  above = math.sum_of(items, item => if item.value > value { item.weight / unit } else { 0.0 })
+  total = below + tied + above
+
+  // These add up to 1. If one were taken from the other, rounding would leave a term at 0 or 100
+  // percent, where there's none.
+  tied_below = ((percent * total / 100.0 - below) / tied).clamp(0.0, 1.0)
+  tied_above = (((100.0 - percent) * total / 100.0 - above) / tied).clamp(0.0, 1.0)
+
+  var parts = List<Part>()
+  for item in items {
+    (share_below, share_above) = if item.value < value {
+      (1.0, 0.0)
+    } else if item.value > value {
+      (0.0, 1.0)
+    } else {
+      (tied_below, tied_above)
+    }
+
+    if share_below > 0.0 {
+      parts.push(Part { term: item.weight * ((100.0 - percent) / 100.0), share: share_below })
+    }
+
+    if share_above > 0.0 {
+      parts.push(Part { term: -item.weight * (percent / 100.0), share: share_above })
+    }
+  }
+
+  parts
+}
+
+fn measure(parts: [Part], efficiency: F64) -> Noise {
+  var largest = 0.0
+  for part in parts { largest = max(largest, part.term.abs()) }
   if largest == 0.0 { return Noise { standard_error: 0.0, effective_size: 0.0 } }
 
   // In units of the largest term, no square that matters underflows, and equal terms add up without
   // rounding.
-  total = math.sum_of(terms, term => term.abs() / largest)
-  squares = math.sum_of(terms, term => (term / largest).powi(2))
+  total = math.sum_of(parts, part => part.share * (part.term.abs() / largest))
+  squares = math.sum_of(parts, part => part.share * (part.term / largest).powi(2))
   Noise {
     standard_error: largest * (squares.sqrt() / efficiency.sqrt()),
     effective_size: efficiency * total * (total / squares),

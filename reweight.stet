@@ -10,7 +10,7 @@ import ./intervals
 import ./mixture
 import ./resampling
 import ./smoothing { are_weights, keeps_order }
-import ./summaries { Weighted, weighted }
+import ./summaries { Ranking, Weighted, weighted }
 import ./verdict
 
 pub type Confidence = confidence.Confidence
@@ -19,6 +19,7 @@ pub type Estimate<T: Owned> = verdict.Estimate<T>
 pub type InputError = densities.InputError
 pub type MeanInterval = intervals.MeanInterval
 pub type Percent = summaries.Percent
+pub type PercentileInterval = intervals.PercentileInterval
 pub type Position = densities.Position
 pub type Run<T: Owned> = mixture.Run<T>
 pub type Tail = smoothing.Tail
@@ -296,6 +297,18 @@ pub fn Sample.change_from(
     else verdict.judge_steadiness(baseline.tail)
     else verdict.judge_thinness(interval.effective_size, minimum)
   verdict.mark(interval, doubt)
+}
+
+// Estimates a percentile as `percentile` does, with an interval at `level` percent.
+pub fn Sample.percentile_interval(
+  self,
+  percent: Percent,
+  quantity: fn(T) -> F64,
+  level: Confidence = 95.0,
+) -> Estimate<PercentileInterval> fails InvalidValue {
+  items = @weighted_values(quantity, value => not value.is_nan())
+  interval = intervals.of_percentile(Ranking.new(items), percent, @efficiency, level)
+  verdict.mark(interval, @interval_doubt(interval.effective_size))
 }
 
 fn Sample.interval_doubt(self, own_size: F64) -> Doubt? {
