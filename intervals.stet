@@ -29,6 +29,7 @@ pub data Terms { scaled: List<F64>, exponent: Int }
 data Part { term: F64, share: F64 = 1.0 }
 
 data Noise { standard_error: F64, effective_size: F64 }
+  where standard_error >= 0.0 and effective_size >= 0.0
 
 // Values are scaled so that the largest is about 2 to this power. That leaves room below it for the
 // smallest weight, and above it for the smallest efficiency.
@@ -92,25 +93,41 @@ pub fn around(value: F64, terms: Terms, efficiency: F64, level: Confidence) -> M
 }
 
 fn ends(value: F64, standard_error: F64, z: F64) -> (F64, F64) {
-  // A change can be infinite too, and infinity less infinity would be NaN.
-  if standard_error == F64.infinity() { return (-F64.infinity(), F64.infinity()) }
+  require not value.is_nan(), standard_error >= 0.0
+  proved require 0.0 < z <= 9.0
+  claim result.0 <= value <= result.1
 
-  // An end may fit in a float even if z errors don't.
-  (standard_error.mul_add(-z, value), standard_error.mul_add(z, value))
+  margin = z * standard_error
+  if margin.is_finite() { return (value - margin, value + margin) }
+
+  // An end may fit in a float even if the margin doesn't.
+  half = z * (standard_error / 2.0)
+  if half.is_finite() { return (value - half - half, value + half + half) }
+
+  // A change can be infinite too, and infinity less infinity would be NaN.
+  (-F64.infinity(), F64.infinity())
 }
 
 // Returns a percentile, between those that are z errors of its share below and above it.
 pub fn of_percentile(
-  ranking: Ranking,
+  take items: List<Weighted>,
   percent: Percent,
   efficiency: F64,
   level: Confidence,
 ) -> PercentileInterval {
+  require summaries.are_usable(items)
+  claim identical(result.value, summaries.percentiles(old items, [percent])[0])
+  claim result.low <= result.value <= result.high
+  claim result.effective_size >= 0.0
+
+  ranking = Ranking.new(items)
   value = ranking.percentile(percent)
   noise = measure(percentile_parts(ranking.items, percent, value), efficiency)
   margin = 100.0 * confidence.normal_value(level) * noise.standard_error
   low = ranking.percentile(max(percent - margin, 0.0))
   high = ranking.percentile(min(percent + margin, 100.0))
+  proof summaries.percentiles_are_in_order(ranking, max(percent - margin, 0.0), percent)
+  proof summaries.percentiles_are_in_order(ranking, percent, min(percent + margin, 100.0))
   PercentileInterval { value, low, high, effective_size: noise.effective_size }
 }
 

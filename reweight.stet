@@ -10,7 +10,7 @@ import ./intervals
 import ./mixture
 import ./resampling
 import ./smoothing { are_weights, keeps_order }
-import ./summaries { Ranking, Weighted, weighted }
+import ./summaries { Weighted, weighted }
 import ./verdict
 
 pub type Confidence = confidence.Confidence
@@ -88,7 +88,7 @@ pub type Sample<T: Owned> {
   // The efficiency that it was weighed with, counted as at most 1.
   pub readonly efficiency: F64,
   // The smallest effective size that's trusted, of the sample or of an interval.
-  pub readonly min_effective_size: F64,
+  pub readonly min_effective_size: Limit,
   // The verdict, which every estimate carries. If it's none, only an interval can be unreliable.
   pub readonly doubt: Doubt?,
 }
@@ -258,6 +258,17 @@ pub fn Sample.mean_interval(
   quantity: fn(T) -> F64,
   level: Confidence = 95.0,
 ) -> Estimate<MeanInterval> fails InvalidValue {
+  claim succeeds == @has_finite_values(quantity)
+  claim if fails error { @is_unusable(error.draw, quantity) }
+  claim if succeeds {
+    interval = result.regardless()
+    identical(interval.value, summaries.mean(weighted(@draws.map(quantity), @weights)))
+      and interval.low <= interval.value <= interval.high
+      and is_verdict(result.doubt(), interval.effective_size, self, self)
+  }
+
+  claim if succeeds and result is :reliable(interval) { @supports(interval.effective_size) }
+
   items = @weighted_values(quantity, value => value.is_finite())
   interval =
     intervals.around(summaries.mean(items), intervals.mean_terms(items), @efficiency, level)
@@ -272,6 +283,33 @@ pub fn Sample.change_from(
   quantity: fn(T) -> F64,
   level: Confidence = 95.0,
 ) -> Estimate<MeanInterval> fails ChangeError {
+  claim succeeds
+    == (@draws.size == baseline.draws.size
+      and @has_finite_values(quantity)
+      and baseline.has_finite_values(quantity))
+  claim if fails error {
+    match error {
+      :different_lengths(own, other) =>
+        own == @draws.size and other == baseline.draws.size and own != other
+      :in_sample(invalid) => @is_unusable(invalid.draw, quantity)
+      :in_baseline(invalid) =>
+        baseline.is_unusable(invalid.draw, quantity) and @has_finite_values(quantity)
+    }
+  }
+
+  claim if succeeds {
+    interval = result.regardless()
+    after = summaries.mean(weighted(@draws.map(quantity), @weights))
+    before = summaries.mean(weighted(baseline.draws.map(quantity), baseline.weights))
+    identical(interval.value, after - before)
+      and interval.low <= interval.value <= interval.high
+      and is_verdict(result.doubt(), interval.effective_size, self, baseline)
+  }
+
+  claim if succeeds and result is :reliable(interval) {
+    @supports(interval.effective_size) and baseline.supports(interval.effective_size)
+  }
+
   if @draws.size != baseline.draws.size {
     fail :different_lengths(@draws.size, baseline.draws.size)
   }
@@ -306,8 +344,24 @@ pub fn Sample.percentile_interval(
   quantity: fn(T) -> F64,
   level: Confidence = 95.0,
 ) -> Estimate<PercentileInterval> fails InvalidValue {
+  claim succeeds
+    == every i in 0..@draws.size { @weights[i] == 0.0 or not quantity(@draws[i]).is_nan() }
+  claim if fails error {
+    @weights[error.draw] > 0.0 and quantity(@draws[error.draw]).is_nan()
+  }
+
+  claim if succeeds {
+    interval = result.regardless()
+    plain = summaries.percentiles(weighted(@draws.map(quantity), @weights), [percent])[0]
+    identical(interval.value, plain)
+      and interval.low <= interval.value <= interval.high
+      and is_verdict(result.doubt(), interval.effective_size, self, self)
+  }
+
+  claim if succeeds and result is :reliable(interval) { @supports(interval.effective_size) }
+
   items = @weighted_values(quantity, value => not value.is_nan())
-  interval = intervals.of_percentile(Ranking.new(items), percent, @efficiency, level)
+  interval = intervals.of_percentile(items, percent, @efficiency, level)
   verdict.mark(interval, @interval_doubt(interval.effective_size))
 }
 
@@ -416,6 +470,8 @@ pub spec fn Sample.follows(self, options: Options, input_doubt: Doubt?) -> Bool 
   fits = smoothing.is_within_noise(@raw_weights, smoothed.weights, worth)
   used = if is_heavy or fits { smoothed.weights } else { @raw_weights }
   identical(@tail, smoothed.tail)
+    and @efficiency == worth
+    and @min_effective_size == minimum
     and identical(@weights, normalized(used))
     and identical(@effective_size, worth * effective_count(used))
     and (if options.threshold is some(chosen) {
@@ -439,4 +495,41 @@ pub spec fn Sample.follows(self, options: Options, input_doubt: Doubt?) -> Bool 
     } else {
       identical(@doubt, input_doubt)
     })
+}
+
+pub spec fn Sample.has_finite_values(self, quantity: fn(T) -> F64) -> Bool {
+  every i in 0..@draws.size { @weights[i] == 0.0 or quantity(@draws[i]).is_finite() }
+}
+
+pub spec fn Sample.is_unusable(self, draw: Int, quantity: fn(T) -> F64) -> Bool {
+  0 <= draw < @draws.size and @weights[draw] > 0.0 and not quantity(@draws[draw]).is_finite()
+}
+
+// What has to be true of each sample behind a reliable interval that has this size.
+pub spec fn Sample.supports(self, own_size: F64) -> Bool {
+  @doubt is none and own_size > 0.0 and own_size >= @min_effective_size
+}
+
+// The doubt is the first that applies to an interval of this size. If it's from one sample, that's
+// its baseline too.
+pub spec fn is_verdict<T: Owned>(
+  doubt: Doubt?,
+  own_size: F64,
+  sample: Sample<T>,
+  baseline: Sample<T>,
+) -> Bool {
+  minimum = max(sample.min_effective_size, baseline.min_effective_size)
+  if sample.doubt is not none {
+    identical(doubt, sample.doubt)
+  } else if baseline.doubt is not none {
+    identical(doubt, baseline.doubt)
+  } else if sample.tail is :pareto(shape) and shape > 0.5 {
+    doubt == :unsteady_error(shape)
+  } else if baseline.tail is :pareto(shape) and shape > 0.5 {
+    doubt == :unsteady_error(shape)
+  } else if own_size == 0.0 or own_size < minimum {
+    doubt == :thin_answer(own_size, minimum)
+  } else {
+    doubt is none
+  }
 }

@@ -1,6 +1,8 @@
 // Averages and percentiles of weighted values.
 import math
 
+part proofs/summaries
+
 pub type Percent = F64 where 0.0 <= it <= 100.0
 
 // The weight is positive.
@@ -48,8 +50,25 @@ pub fn percentiles(take items: List<Weighted>, percents: [Percent]) -> List<F64>
 // Weighted values in ascending order, from which any percentile is quick to find.
 pub type Ranking { pub readonly items: List<Weighted>, totals: List<F64> }
 
+pub fn are_usable(items: [Weighted]) -> Bool {
+  items.all(item => not item.value.is_nan() and 0.0 < item.weight < F64.infinity())
+}
+
+pub spec fn Ranking.is_ordered(self) -> Bool {
+  @totals.size == @items.size > 0 and are_ascending(@totals) and every i in 0..@items.size {
+    every j in 0..=i { @items[j].value <= @items[i].value }
+  }
+}
+
+spec fn are_ascending(totals: [F64]) -> Bool {
+  every i in 0..totals.size {
+    every j in 0..=i { 0.0 <= totals[j] <= totals[i] }
+  }
+}
+
 pub fn Ranking.new(take items: List<Weighted>) -> Ranking {
   require not items.is_empty()
+  claim if are_usable(old items) { result.is_ordered() }
 
   items.sort_by(item => item.value)
   totals = running_totals(items.map(item => item.weight))
@@ -67,9 +86,16 @@ pub fn Ranking.percentile(self, percent: Percent) -> F64 {
 
 // The totals are in units of the largest weight, so that equal weights add up without rounding.
 pub fn running_totals(weights: [F64]) -> List<F64> {
+  claim result.size == weights.size
+  claim if weights.all(weight => 0.0 < weight < F64.infinity()) { are_ascending(result) }
+
   largest = weights.max() else return []
   var totals = List<F64>(), total = 0.0
   for weight in weights {
+    invariant if weights.all(each => 0.0 < each < F64.infinity()) {
+      are_ascending(totals) and total >= 0.0 and every each in totals { each <= total }
+    }
+
     total += weight / largest
     totals.push(total)
   }
