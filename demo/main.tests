@@ -17,3 +17,12 @@ test "a busy day is out of reach until a second run is added" {
   expect printed.contains("7 patients an hour, from a run at 4\n  can't say")
   expect printed.contains("from runs at 4 and 8\n  longest wait: mean 237 min")
 }
+
+test "the change in the wait is shown with its interval" {
+  var stdout = FakeStdout.new()
+  _ = with Console = edit stdout, Log = FakeLog.new() { main() }
+  printed = stdout.out.utf8_lossy()
+  expect printed.contains("from 4 an hour: can't say: no draw shows how far off")
+  expect printed.contains("from 4 an hour: 16.4 min, 95% interval 15.0 to 17.7\n")
+  expect printed.contains("from 4 an hour: 161.0 min, 95% interval 158.3 to 163.6\n")
+}
