@@ -36,4 +36,20 @@ fn main() {
   for estimate in [one.mean(x => x).trusted(), mean, median, math.sum(draws) / F64(run_size)] {
     if not estimate.is_near(new_mean, 0.01) { panic("{estimate} should be near {new_mean}") }
   }
+
+  // Under the middle run's assumptions the mean is 0, so the change is the new mean too.
+  baseline = reweight.from_runs(runs.map(run => Run { ..run, log_new: run.log_old[1] }))
+  average = timed("mean_interval", () => sample.mean_interval(x => x, 99.99).trusted())
+  change = timed("change_from", () => sample.change_from(baseline, x => x, 99.99).trusted())
+  middle =
+    timed("percentile_interval", () => sample.percentile_interval(50.0, x => x, 99.99).trusted())
+  for (low, high) in [
+    (average.low, average.high),
+    (change.low, change.high),
+    (middle.low, middle.high),
+  ] {
+    if not (low <= new_mean <= high and high - low < 0.02) {
+      panic("{low} to {high} should be narrow, and hold {new_mean}")
+    }
+  }
 }
