@@ -1,7 +1,15 @@
 # Notes
 
 ## Open questions about the spec
-None.
+- **Should rule 7 go by the standard errors that intervals report?** It has always gone by the larger
+  of each draw's weights before and after smoothing, and still does. An interval uses only the weights
+  after, so its error can be smaller. One draw in 20,001 that's smoothed away moves a reliable mean by
+  2.5 of its reported errors, and a reliable change by 9.7. The alternative is another doubt for
+  intervals, or a wider error.
+- **Should a change that's only rounding be thin?** If two samples' densities differ only by a constant,
+  their weights differ in the last digits, and the terms aren't quite 0. In 200 trials with 4,000 draws,
+  88 such changes were reliable, and 4 of those left out 0. They follow the formulas as given. The
+  alternative is to count nearly equal terms as cancelling, as nearly equal weights count as tied.
 
 ## Rules that must always hold
 1. Smoothing never reverses the order of two weights.
@@ -11,7 +19,8 @@ None.
 5. An answer that rests on a handful of draws is never called reliable, unless the caller lowers the
    minimum effective size.
 6. Input that makes no sense is refused with its position, and never turns into a number.
-7. Smoothing never moves a reliable answer by more than about two standard errors.
+7. Smoothing never moves a reliable answer by more than about two standard errors, by the larger of
+   each draw's weights before and after.
 8. A sample whose effective size smoothing multiplied by more than 4 never gives a reliable estimate.
 9. Every interval contains its estimate, which is exactly the plain mean or percentile, or the
    difference of the two plain means.
@@ -37,7 +46,7 @@ None.
 - Any other tail is left as it is if smoothing would change it too much: if the squares of the weights'
   changes, each over the larger of its two weights, add up to more than 4/efficiency. Its shape is
   still reported.
-- If there are several reasons for doubt, the first in README.md's table is given.
+- If there are several reasons for doubt, the first in README.md's tables is given.
 - Several runs need each draw's density under every run. They aren't doubted just because they
   barely overlap.
 - A run is inconsistent if the number of draws that the old densities attribute to it is over five
@@ -47,21 +56,17 @@ None.
 - Resampling is with replacement.
 - The factor in rule 8 is 4 even near the threshold, where it doubts up to 9% of the samples that
   would otherwise be reliable.
-- A confidence level is a percent above 0 and below 100, and 95 by default. z is its two-sided normal
-  value.
 - An interval gives each draw a term, which is 0 if the draw has no weight. The standard error is
   sqrt(sum of squared terms / efficiency). The answer's own size is efficiency * (sum of absolute
   terms)^2 / (sum of squared terms), or 0 if every term is 0.
-- For a mean, a term is weight * (value - mean), and the interval is z errors on each side.
-- For a change, a term is the sample's term less the baseline's at the same position. It goes by the
-  lower of their efficiencies and the higher of their minimum effective sizes.
-- A change checks the two lengths, then the sample's values, and then the baseline's.
+- For a mean, a term is weight * (value - mean), and the interval is z errors on each side, where z
+  is the level's two-sided normal value.
+- For a change, a term is the sample's term less the baseline's at the same position. Each sample's
+  values come from its own draws, which needn't be the other's.
 - For a percentile at share p, a term is weight * (1 - p) below it and -weight * p above it. A draw at
   exactly that value is split in the proportion that puts p of the weight below, and each part adds
   its share of its own absolute and squared term. The interval is the percentiles at p - z errors and
   p + z errors, with those shares kept within 0 and 1.
-- An interval's doubt is the first of the sample's, the baseline's, a tail shape above 0.5 (the
-  sample's first) and a thin answer.
 - Very large or small values give the intervals, own sizes and verdicts that ordinary ones do.
   A change, an error or an end that's too large for a float is infinite. If the change is, so are both
-  of its ends. If the error is, the interval is every number.
+  of its ends. If the error is, the interval is every number. Neither changes the verdict.

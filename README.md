@@ -29,8 +29,9 @@ fn main() {
 }
 ```
 
-A draw can be of any type. demo/main.stet reweights a simulated clinic's days, from one run and
-then from two. Build it with `stet build demo/main.stet -o tmp/demo`.
+A draw can be of any type. demo/main.stet reweights a simulated clinic's days, from one run and then
+from two, and shows how much the wait changes. Build it with `stet build demo/main.stet -o
+tmp/demo`.
 
 | Call | What it gives |
 |-|-|
@@ -38,15 +39,19 @@ then from two. Build it with `stet build demo/main.stet -o tmp/demo`.
 | `from_runs(runs)` | A `Sample` from several runs. |
 | `sample.mean(quantity)` | An average, or a probability if the quantity is 1 or 0. |
 | `sample.percentile(percent, quantity)` | The least value with that much of the weight at or below it. `percentiles` takes a list. |
+| `sample.mean_interval(quantity)` | The mean, with its standard error and an interval. |
+| `sample.change_from(baseline, quantity)` | The sample's mean less the baseline's, with its standard error and an interval. |
+| `sample.percentile_interval(percent, quantity)` | The percentile, with an interval. |
 | `sample.resample(count, seed)` | That many of the draws, with repeats, in random order. |
 | `sample.effective_size`, `.tail`, `.doubt` | The effective sample size, the fitted tail and the verdict. |
 | `sample.weights`, `.raw_weights` | The weights after smoothing, which add up to 1, and before it, where the largest is 1. |
 
-Means, percentiles and resampled draws come as an `Estimate`. Match on it, or call `trusted()`, or
-call `regardless()` to get the value whatever the verdict.
+Means, percentiles, intervals and resampled draws come as an `Estimate`. Match on it, or call
+`trusted()`, or call `regardless()` to get the value whatever the verdict.
 
 The largest weights don't always follow a Pareto curve, as when they fall in two groups. If smoothing
 could then move an answer by over two standard errors, it's skipped, unless the tail is heavy.
+Those errors go by the larger of each draw's weights before and after, so they can exceed an interval's.
 
 ## Several runs
 Each `Run` has its `draws`, their `log_new`, and in `log_old` their log densities under *every*
@@ -74,11 +79,62 @@ counts as 1, and above 10 it's invalid.
 
 The verdict judges the weights, and it's a statistical test that can be wrong. It can't see outcomes
 that the old assumptions never produce. Nor does it judge your question: a very rare event, or the
-mean of a quantity with a heavy tail of its own, needs more draws than it asks for.
+mean of a quantity with a heavy tail of its own, needs more draws than it asks for. An interval's
+verdict, below, also counts the draws that its answer rests on.
 
 A rare outcome can be missing from the draws, or be smoothed away while the effective size grows by
 a factor of 4 or less, and the answer is then still called reliable. For example, one draw in 20,001
 that has 1.2% of the raw weight can be left with 0.009%, at a factor of 3.7.
+
+## Error bars
+To see what the new assumptions changed, make a baseline from the same draws, with the old densities
+in place of the new ones.
+
+```stet
+import random
+import stats/reweight
+
+fn main() {
+  var rng = random.new(1)
+  draws = List.filled_by(10_000, _ => rng.normal())
+  log_old = draws.map(x => -0.5 * x.powi(2))
+  log_new = draws.map(x => -0.5 * (x - 0.1).powi(2))
+  sample = reweight.from_run(draws, log_old, log_new)
+  baseline = reweight.from_run(draws, log_old, log_old)
+
+  match sample.change_from(baseline, x => x, level: 99.0) {
+    :reliable(change) =>
+      Console.print("up by {change.low.to_fixed(3)} to {change.high.to_fixed(3)}")
+    :unreliable(_, doubt) => Console.print("can't say: {doubt}")
+  }
+}
+```
+
+For several runs, pass the same runs in the same order, with each one's `log_new` set to its densities
+under the assumptions to compare with, such as `Run { ..run, log_new: run.log_old[0] }`.
+
+A change pairs the two samples' draws by position, so the noise that they share cancels, and it can be
+far more precise than either mean. It goes by the lower of their efficiencies and the higher of their
+minimum effective sizes. It fails with `:different_lengths`, or with `:in_sample` or `:in_baseline` for
+an unusable value, checked in that order.
+
+All three calls take a `level`, in percent, which is 95 by default. Each answer has its `value`, `low`
+and `high`, and its own `effective_size`, which is about how many independent draws it rests on. A mean
+or a change also has its `standard_error`. NOTES.md has the formulas.
+
+| An interval is unreliable with | When |
+|-|-|
+| The sample's doubt, or else the baseline's | It has one. |
+| `:unsteady_error` | The sample's tail shape, or else the baseline's, is above 0.5, whatever the threshold. |
+| `:thin_answer` | Its own effective size is 0, or under `min_effective_size`. By default a probability needs more than 25 draws on each side. A constant's mean, the 0th or 100th percentile, and a sample's change from itself are always thin. |
+
+Intervals have limits:
+- They're too narrow when the weights or the values are very skewed, even if they're reliable.
+- They're too wide for runs that lie far apart.
+- They don't allow for what smoothing took away. In the example of one draw in 20,001 above, a reliable
+  mean can be 2.5 of its errors from what the raw weights give, and a change nearly 10.
+- They don't allow for rounding. If two samples' densities differ only by a constant, a change in the
+  mean's last digit can be called reliable, with an interval that leaves out 0.
 
 ## What's proved
 The proofs are about calls that don't panic. The generic code is proved for the types of draw and the
@@ -90,19 +146,24 @@ others. Each rule holds from one run or several.
 | `from_run` and `from_runs` fail exactly when a list has the wrong size, a log density is invalid, or no draw is possible. The error is true of the run and draw that it names. | That valid input never panics. |
 | A draw's raw weight is exp(`log_new` - `log_old`), scaled so that the largest ratio gives 1. For several runs, the old density is mixed from each run's size and its density at that draw. | The accuracy of `exp` and `ln`, and adding up the mixture's terms. |
 | Smoothing never reverses the order of two weights, and equal weights stay equal. | The smoothed values, and that they add up to 1. |
-| An impossible draw has a weight of exactly 0. Changing the value of a draw that has no weight changes no mean or percentile. | |
+| An impossible draw has a weight of exactly 0. Changing the value of a draw that has no weight changes no mean, percentile or interval. | |
 | `weights` are the smoothed ones, unless the tail isn't heavy and the check for a poor fit fails. Then they're the raw ones, rescaled. | That check, and so how far smoothing can move an answer. |
 | A mean or a percentile is worked out from `weights`, and each percentile is the value of a draw that has weight. They fail exactly when such a draw's value is NaN, or for a mean, infinite. | A mean's arithmetic, and which value a percentile picks. |
 | The tail is `:flat` only if the five largest raw weights tie, and the rest of it ties with those or with the largest weight outside it. It's `:too_short` only if it has under five weights, or its fifth ties with that one outside it. Otherwise its shape is the one that was fitted to the largest raw weights. | The tail's length, the spreading of ties, and the fit. |
-| If that shape is above the threshold, every mean, percentile and resample is marked unreliable. The verdict is the first row of the table above that applies, by the caller's options, and reliable if none does. It reports the numbers that it was judged by. An efficiency above 1 adds nothing. | Working out the effective sizes, the default threshold (which is proved to be at most 0.7) and whether a run is inconsistent. So it's only tested that a handful of draws is never called reliable. |
+| If that shape is above the threshold, every mean, percentile and resample is marked unreliable. A sample's verdict is the first row of its table above that applies, by the caller's options, and reliable if none does. It reports the numbers that it was judged by. An efficiency above 1 adds nothing. | Working out the effective sizes, the default threshold (which is proved to be at most 0.7) and whether a run is inconsistent. So it's only tested that a handful of draws is never called reliable. |
 | If the effective size is more than 4 times what it was before smoothing, no mean, percentile or resample is reliable, whatever the options are. | Working out the two sizes. |
+| Every interval contains its estimate, which is exactly what `mean` or `percentile` gives, or the difference of the two means. | How wide it is: the terms, the standard error, z, and which efficiency a change uses. |
+| An interval's verdict is the first row of its table that applies, by the own size that it reports. So it's never reliable if a sample behind it is doubted, or that size is 0 or under either sample's minimum. | Working out the own size. |
+| An interval fails exactly when a plain mean or percentile would, or a change's samples differ in length. The error is true of the lengths, or of the sample and draw, that it names. The baseline is blamed only if the sample's values are usable. | That valid input never panics. |
 | Resampling returns exactly the requested number of draws, each an original one that has weight. | How often each is picked. |
 
 The tests use known distributions, plain versions of the formulas, generated input and a repeated
 simulation. They don't compare with another implementation.
 
 Some things are checked on every call, and panic if they're false. A percent outside 0 to 100, a
-negative count or an invalid option is the caller's mistake. Only a bug here could make a mixture's
-log density infinite, put a raw weight outside 0 to 1, or leave no draw with any weight.
+level that isn't above 0 and below 100, a negative count or an invalid option is the caller's mistake.
+Only a bug here could make a mixture's log density infinite, put a raw weight outside 0 to 1, leave no
+draw with any weight, or give an interval an infinite weight, or an estimate, error or own size of NaN.
 
 Weighing a million draws takes about 60 ms, and three runs of a million about half a second.
+On those three million, an interval takes 0.2 seconds at most.

@@ -1,3 +1,4 @@
+import math
 import reweight { InvalidValue, Options, impossible }
 import ./helpers {
   indicator, is_thin, is_unsteady, pareto_tailed, parity, rounds_to, two_runs, unchanged, weighed,
@@ -104,4 +105,13 @@ test "a mean's interval only looks at draws that have weight" {
   expect sample.mean_interval(x => if x == 103.0 { bad } else { x }) fails InvalidValue {
     draw: 103,
   }
+}
+
+test "an interval doesn't allow for what smoothing took away, as README.md warns" {
+  sample = weighed(List.filled_by(20_000, i => F64(i) / 20_000.0) + [6.05])
+  raw = math.dot(sample.raw_weights, sample.draws) / math.sum(sample.raw_weights)
+  mean = sample.mean_interval(x => x).trusted()
+  expect rounds_to((raw - mean.value) / mean.standard_error, "2.5")
+  change = sample.change_from(unchanged(20_001), x => x).trusted()
+  expect rounds_to((raw - mean.value) / change.standard_error, "9.7")
 }
