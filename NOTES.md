@@ -1,15 +1,10 @@
 # Notes
 
 ## Open questions about the spec
-- **Should rule 7 go by the standard errors that intervals report?** It has always gone by the larger
-  of each draw's weights before and after smoothing, and still does. An interval uses only the weights
-  after, so its error can be smaller. One draw in 20,001 that's smoothed away moves a reliable mean by
-  2.5 of its reported errors, and a reliable change by 9.7. The alternative is another doubt for
-  intervals, or a wider error.
-- **Should a change that's only rounding be thin?** If two samples' densities differ only by a constant,
-  their weights differ in the last digits, and the terms aren't quite 0. In 200 trials with 4,000 draws,
-  88 such changes were reliable, and 4 of those left out 0. They follow the formulas as given. The
-  alternative is to count nearly equal terms as cancelling, as nearly equal weights count as tied.
+- **Should a mean among a handful of draws be reliable, if its sample is?** The ticket only gives it
+  the sample's doubt, but rule 5 forbids that, so the rule was kept. The draws that count need the
+  minimum effective size, after smoothing and before it, as a whole sample does. So by default, a mean
+  among 99 busy days is unreliable, however many days there are in all.
 
 ## Rules that must always hold
 1. Smoothing never reverses the order of two weights.
@@ -20,12 +15,16 @@
    minimum effective size.
 6. Input that makes no sense is refused with its position, and never turns into a number.
 7. Smoothing never moves a reliable answer by more than about two standard errors, by the larger of
-   each draw's weights before and after.
+   each draw's weights before and after. For an interval, rule 11 goes by the error that it reports.
 8. A sample whose effective size smoothing multiplied by more than 4 never gives a reliable estimate.
 9. Every interval contains its estimate, which is exactly the plain mean or percentile, or the
    difference of the two plain means.
 10. An interval is never reliable if a sample behind it is doubted, or its own size is 0 or under the
     minimum.
+11. An interval is never reliable if the answer before smoothing lies outside its 95% interval,
+    whatever level was asked for. An end counts as inside.
+12. A mean among the draws that meet a condition lies between the least and the greatest value of the
+    draws that count, and no other draw's value affects it.
 
 ## Other rules
 - A log density of NaN or +infinity is refused. So is -infinity under the draw's own run, which
@@ -33,6 +32,9 @@
 - A draw whose weight is too small for a float, under about e^-745 of the total, counts as having none.
 - A quantity isn't called for a draw that has no weight. For any other draw, NaN fails a mean or a
   percentile, and an infinity fails a mean.
+- A draw counts toward a mean with a condition if it has weight and meets the condition, which isn't
+  called for a draw that has none. The answer is the sum of weight * value over those draws, divided
+  by the sum of their weights. The quantity is only called for them, and if there are none, it fails.
 - An efficiency above 1 counts as 1, and one above 10 is invalid.
 - The default threshold is min(0.7, 1 - 1/log10(n)), for n draws that have weight.
 - The tail is the largest min(n/5, 3 sqrt(n/efficiency)) weights, rounded up, of the n draws that have
@@ -67,6 +69,10 @@
   exactly that value is split in the proportion that puts p of the weight below, and each part adds
   its share of its own absolute and squared term. The interval is the percentiles at p - z errors and
   p + z errors, with those shares kept within 0 and 1.
+- The answer before smoothing is the same mean, change or percentile by the raw weights, of both
+  samples for a change. It leaves out the draws that have no weight after smoothing. If nothing was
+  smoothed, it's exactly the estimate.
 - Very large or small values give the intervals, own sizes and verdicts that ordinary ones do.
   A change, an error or an end that's too large for a float is infinite. If the change is, so are both
-  of its ends. If the error is, the interval is every number. Neither changes the verdict.
+  of its ends. If the error is, the interval is every number. Neither is a reason for doubt, but rule 11
+  goes by those ends, so an infinite change before smoothing is inside an interval that's infinite too.
