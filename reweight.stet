@@ -55,6 +55,18 @@ InvalidValue is Shown {
   fn text(self) -> Text { "the quantity is NaN or infinite for draw {@draw}" }
 }
 
+// Why there's no mean among the draws that meet a condition.
+pub type ConditionError = no_draw_counts | invalid_value(InvalidValue)
+
+ConditionError is Shown {
+  fn text(self) -> Text {
+    match self {
+      :no_draw_counts => "no draw counts, since none that has weight meets the condition"
+      :invalid_value(invalid) => "{invalid}"
+    }
+  }
+}
+
 // Why a sample can't be compared with a baseline.
 pub type ChangeError =
   // How many draws the sample has, and then how many the baseline has.
@@ -87,9 +99,10 @@ pub type Sample<T: Owned> {
   pub readonly threshold: F64,
   // The efficiency that it was weighed with, counted as at most 1.
   pub readonly efficiency: F64,
-  // The smallest effective size that's trusted, of the sample or of an interval.
+  // The smallest effective size that's trusted, of the sample or of a single answer.
   pub readonly min_effective_size: Limit,
-  // The verdict, which every estimate carries. If it's none, only an interval can be unreliable.
+  // The verdict, which every estimate carries. If it's none, only an interval or a mean with a
+  // condition can be unreliable.
   pub readonly doubt: Doubt?,
 }
   claim @weights.size == @draws.size
@@ -181,8 +194,21 @@ pub fn Sample.mean(self, quantity: fn(T) -> F64) -> Estimate<F64> fails InvalidV
     identical(result.regardless(), summaries.mean(weighted(@draws.map(quantity), @weights)))
   }
 
-  items = @weighted_values(quantity, value => value.is_finite())
+  items = @weighted_values(@weights, quantity, F64.is_finite)
   verdict.mark(summaries.mean(items), @doubt)
+}
+
+// Estimates the mean of a quantity among the draws that count, which are those that have weight and
+// meet the condition. The quantity is only called for those, and the condition for any with weight.
+pub fn Sample.mean_where(self, condition: fn(T) -> Bool, quantity: fn(T) -> F64) -> Estimate<F64>
+    fails ConditionError {
+  weights = List.filled_by(@draws.size, i => {
+    if @weights[i] > 0.0 and condition(@draws[i]) { @weights[i] } else { 0.0 }
+  })
+
+  if weights.all(weight => weight == 0.0) { fail :no_draw_counts }
+  items = @weighted_values(weights, quantity, F64.is_finite) catch e { fail :invalid_value(e) }
+  verdict.mark(summaries.mean_of_part(items), @doubt else @part_doubt(weights))
 }
 
 // Estimates a percentile of a quantity, as the least of its values that has `percent` of the weight
@@ -235,7 +261,7 @@ pub fn Sample.percentiles(self, percents: [Percent], quantity: fn(T) -> F64) -> 
     )
   }
 
-  items = @weighted_values(quantity, value => not value.is_nan())
+  items = @weighted_values(@weights, quantity, value => not value.is_nan())
   verdict.mark(summaries.percentiles(items, percents), @doubt)
 }
 
@@ -269,7 +295,7 @@ pub fn Sample.mean_interval(
 
   claim if succeeds and result is :reliable(interval) { @supports(interval.effective_size) }
 
-  items = @weighted_values(quantity, value => value.is_finite())
+  items = @weighted_values(@weights, quantity, F64.is_finite)
   interval =
     intervals.around(summaries.mean(items), intervals.mean_terms(items), @efficiency, level)
   verdict.mark(interval, @interval_doubt(interval.effective_size))
@@ -314,8 +340,8 @@ pub fn Sample.change_from(
     fail :different_lengths(@draws.size, baseline.draws.size)
   }
 
-  items = @weighted_values(quantity, value => value.is_finite()) catch e { fail :in_sample(e) }
-  baseline_items = baseline.weighted_values(quantity, value => value.is_finite()) catch e {
+  items = @weighted_values(@weights, quantity, F64.is_finite) catch e { fail :in_sample(e) }
+  baseline_items = baseline.weighted_values(baseline.weights, quantity, F64.is_finite) catch e {
     fail :in_baseline(e)
   }
 
@@ -360,7 +386,7 @@ pub fn Sample.percentile_interval(
 
   claim if succeeds and result is :reliable(interval) { @supports(interval.effective_size) }
 
-  items = @weighted_values(quantity, value => not value.is_nan())
+  items = @weighted_values(@weights, quantity, value => not value.is_nan())
   interval = intervals.of_percentile(items, percent, @efficiency, level)
   verdict.mark(interval, @interval_doubt(interval.effective_size))
 }
@@ -371,15 +397,27 @@ fn Sample.interval_doubt(self, own_size: F64) -> Doubt? {
     else verdict.judge_thinness(own_size, @min_effective_size)
 }
 
+// A condition can leave a handful of draws, however many the sample has. So those that have these
+// weights need the minimum size too, both after smoothing and before it.
+fn Sample.part_doubt(self, weights: [F64]) -> Doubt? {
+  raw_weights =
+    List.filled_by(weights.size, i => if weights[i] > 0.0 { @raw_weights[i] } else { 0.0 })
+  verdict.judge_thinness(@efficiency * effective_count(weights), @min_effective_size)
+    else verdict.judge_unsmoothed(@efficiency * effective_count(raw_weights), @min_effective_size)
+}
+
+// `weights` are the sample's, or else have 0 for some more of its draws.
 fn Sample.weighted_values(
   self,
+  weights: [F64],
   quantity: fn(T) -> F64,
   is_usable: fn(F64) -> Bool,
 ) -> List<Weighted> fails InvalidValue {
-  claim if succeeds { identical(result, weighted(@draws.map(quantity), @weights)) }
+  proved require weights.size == @draws.size, every weight in weights { weight >= 0.0 }
+  claim if succeeds { identical(result, weighted(@draws.map(quantity), weights)) }
 
   var items = List<Weighted>()
-  for draw, weight in @weights {
+  for draw, weight in weights {
     if weight == 0.0 { continue }
     value = quantity(@draws[draw])
     if not is_usable(value) { fail InvalidValue { draw } }

@@ -35,6 +35,15 @@ pub fn mean(items: [Weighted]) -> F64 {
   total.value().clamp(low, high)
 }
 
+// The values are finite, and have only a part of the weight.
+pub fn mean_of_part(items: [Weighted]) -> F64 {
+  require not items.is_empty()
+
+  // The weights are divided first, since a tiny weight times a value may be too small for a float.
+  total = math.exact_sum(items.map(item => item.weight))
+  mean(items.map(item => Weighted { value: item.value, weight: item.weight / total }))
+}
+
 // Returns, for each percent, the least value that has that much of the weight at or below it.
 pub fn percentiles(take items: List<Weighted>, percents: [Percent]) -> List<F64> {
   require not items.is_empty()

@@ -15,7 +15,8 @@ pub type Doubt =
   | unknown_tail
   // The effective sample size, and then the minimum that it's below.
   | few_effective_draws(F64, F64)
-  // The effective sample size before smoothing, and then the minimum that it's below.
+  // The effective size before smoothing, of the sample or of the draws that count, and then the
+  // minimum that it's below.
   | dominant_draws(F64, F64)
   // This run's draws don't fit the old log densities. Some run's may lack a normalizing constant.
   | inconsistent_run(Int)

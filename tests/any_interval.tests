@@ -4,7 +4,7 @@ import random
 import reweight {
   Confidence, Doubt, Efficiency, MeanInterval, Options, Percent, Sample, impossible,
 }
-import ./helpers { indicator, weighed }
+import ./helpers { at, indicator, weighed }
 
 const z_at_95 = 1.959963984540054
 
@@ -45,10 +45,6 @@ test "a mean and a change follow the plain formulas" (seed: Int) {
   differences = List.filled_by(300, i => terms[i] - baseline_terms[i])
   change = sample.change_from(baseline, x => at(values, x)).regardless()
   expect has_terms(change, differences, min(min(first, second), 1.0))
-}
-
-fn at(values: [F64], draw: F64) -> F64 {
-  values[draw.to_int() else panic("a draw is its position")]
 }
 
 test "a percentile follows the plain formulas, with or without ties" (seed: Int) {

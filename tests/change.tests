@@ -1,15 +1,7 @@
-import reweight { ChangeError, InvalidValue, Options, Sample, impossible }
+import reweight { ChangeError, InvalidValue, Options, Sample }
 import ./helpers {
-  is_thin, is_unsteady, pareto_tailed, parity, rounds_to, two_runs, unchanged, weighed,
-}
-
-// The last 100 of 1,000 draws are a tenth likelier.
-fn nudged(options: Options = Options {}) -> Sample<F64> {
-  weighed(List.filled(900, 0.0) + List.filled(100, 1.1.ln()), options)
-}
-
-fn without_first_hundred() -> Sample<F64> {
-  weighed(List.filled(100, impossible) + List.filled(900, 0.0))
+  is_thin, is_unsteady, nudged, pareto_tailed, parity, rounds_to, two_runs, unchanged, weighed,
+  without_first_hundred,
 }
 
 test "a change is far more precise than either mean, since their noise cancels" {

@@ -1,5 +1,5 @@
-// Samples for the tests of intervals. Their old log densities are 0, and draw i has the value i.
-import reweight { Doubt, Options, Run, Sample }
+// Samples for the tests in this folder. Their old log densities are 0, and draw i has the value i.
+import reweight { Doubt, Options, Run, Sample, impossible }
 
 pub fn weighed(log_new: [F64], options: Options = Options {}) -> Sample<F64> {
   draws = List.filled_by(log_new.size, i => F64(i))
@@ -10,19 +10,37 @@ pub fn unchanged(count: Size, options: Options = Options {}) -> Sample<F64> {
   weighed(List.filled(count, 0.0), options)
 }
 
+// The last 100 of 1,000 draws are a tenth likelier.
+pub fn nudged(options: Options = Options {}) -> Sample<F64> {
+  weighed(List.filled(900, 0.0) + List.filled(100, 1.1.ln()), options)
+}
+
+pub fn without_first_hundred() -> Sample<F64> {
+  weighed(List.filled(100, impossible) + List.filled(900, 0.0))
+}
+
+// 20,001 draws that have a light tail, apart from the last, whose weight smoothing takes away.
+pub fn with_outlier(log_last: F64, options: Options = Options {}) -> Sample<F64> {
+  weighed(List.filled_by(20_000, i => F64(i) / 20_000.0) + [log_last], options)
+}
+
 // 4,000 draws whose weights have a Pareto tail of this shape.
 pub fn pareto_tailed(shape: F64, options: Options = Options {}) -> Sample<F64> {
   weighed(List.filled_by(4000, i => -shape * ((F64(i) + 0.5) / 4000.0).ln()), options)
 }
 
-// 400 draws as two runs of 200. They're inconsistent unless `log_second` is 0.
-pub fn two_runs(log_second: F64) -> Sample<F64> {
-  zeros = List.filled(200, 0.0)
-  reweight.from_runs([0, 200].map(start => Run {
-    draws: List.filled_by(200, i => F64(start + i)),
-    log_old: [zeros, List.filled(200, log_second)],
+// Two runs of `size` draws each. They're inconsistent unless `log_second` is 0.
+pub fn two_runs(log_second: F64, size: Size = 200) -> Sample<F64> {
+  zeros = List.filled(size, 0.0)
+  reweight.from_runs([0, size].map(start => Run {
+    draws: List.filled_by(size, i => F64(start + i)),
+    log_old: [zeros, List.filled(size, log_second)],
     log_new: zeros,
   }))
+}
+
+pub fn at<T: Copy>(values: [T], draw: F64) -> T {
+  values[draw.to_int() else panic("a draw is its position")]
 }
 
 pub fn parity(draw: F64) -> F64 { draw.floor_mod(2.0) }
