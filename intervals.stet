@@ -92,6 +92,11 @@ pub fn around(value: F64, terms: Terms, efficiency: F64, level: Confidence) -> M
   MeanInterval { value, standard_error, low, high, effective_size: noise.effective_size }
 }
 
+// Returns the ends that an interval has at another level.
+pub fn ends_at(interval: MeanInterval, level: Confidence) -> (F64, F64) {
+  ends(interval.value, interval.standard_error, confidence.normal_value(level))
+}
+
 fn ends(value: F64, standard_error: F64, z: F64) -> (F64, F64) {
   require not value.is_nan(), standard_error >= 0.0
   proved require 0.0 < z <= 9.0

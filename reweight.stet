@@ -107,6 +107,7 @@ pub type Sample<T: Owned> {
 }
   claim @weights.size == @draws.size
   claim every weight in @weights { weight >= 0.0 }
+  claim are_weights(@raw_weights)
   claim keeps_order(@raw_weights, @weights)
   claim if @tail is :pareto(shape) and shape > @threshold { @doubt is some(:heavy_tail(_, _)) }
 
@@ -298,7 +299,10 @@ pub fn Sample.mean_interval(
   items = @weighted_values(@weights, quantity, F64.is_finite)
   interval =
     intervals.around(summaries.mean(items), intervals.mean_terms(items), @efficiency, level)
-  verdict.mark(interval, @interval_doubt(interval.effective_size))
+  (low, high) = intervals.ends_at(interval, verdict.smoothing_level)
+  doubt = @interval_doubt(interval.effective_size)
+    else verdict.judge_move(summaries.mean(@unsmoothed(items)), low, high)
+  verdict.mark(interval, doubt)
 }
 
 // Estimates this sample's mean less the baseline's, with its standard error and an interval at
@@ -355,11 +359,15 @@ pub fn Sample.change_from(
   )
 
   minimum = max(@min_effective_size, baseline.min_effective_size)
+  (low, high) = intervals.ends_at(interval, verdict.smoothing_level)
+  raw_change =
+    summaries.mean(@unsmoothed(items)) - summaries.mean(baseline.unsmoothed(baseline_items))
   doubt = @doubt
     else baseline.doubt
     else verdict.judge_steadiness(@tail)
     else verdict.judge_steadiness(baseline.tail)
     else verdict.judge_thinness(interval.effective_size, minimum)
+    else verdict.judge_move(raw_change, low, high)
   verdict.mark(interval, doubt)
 }
 
@@ -425,6 +433,24 @@ fn Sample.weighted_values(
   }
 
   items
+}
+
+// Given the values of the draws that have weight, returns them with their weights before smoothing.
+fn Sample.unsmoothed(self, items: [Weighted]) -> List<Weighted> {
+  // They're scaled as `weights` were, so if nothing was smoothed, not even rounding moves an
+  // answer.
+  raw_weights = normalized(@raw_weights)
+  var raw_items = List<Weighted>(), next = 0
+  for draw, weight in @weights {
+    if weight == 0.0 { continue }
+    if raw_weights[draw] > 0.0 {
+      raw_items.push(Weighted { value: items[next].value, weight: raw_weights[draw] })
+    }
+
+    next += 1
+  }
+
+  raw_items
 }
 
 fn weigh<T: Owned>(

@@ -7,6 +7,9 @@ const allowed_inflation = 4.0
 // The heaviest tail whose weights have a variance, which a standard error relies on.
 const steady_shape = 0.5
 
+// The level of the interval that has to hold the answer before smoothing, whatever was asked for.
+pub const smoothing_level = 95.0
+
 // A reason not to trust an answer.
 pub type Doubt =
   // The tail's shape, and then the threshold that it's above.
@@ -26,6 +29,8 @@ pub type Doubt =
   | unsteady_error(F64)
   // An answer's own effective size, which is 0 or below the minimum, and then that minimum.
   | thin_answer(F64, F64)
+  // The answer from the weights before smoothing, which is outside the 95% interval.
+  | moved_by_smoothing(F64)
 
 Doubt is Shown {
   fn text(self) -> Text {
@@ -42,6 +47,7 @@ Doubt is Shown {
       :unsteady_error(shape) => "the weights' tail has shape {shape.to_fixed(2)}, and above {steady_shape} a few large weights make the error bar unsteady"
       :thin_answer(size, minimum) if size == 0.0 => "no draw shows how far off this answer could be, so its own effective size is 0, and min_effective_size is {minimum}"
       :thin_answer(size, minimum) => "this answer rests on too few draws: its own effective size is {size.to_fixed(1)}, and min_effective_size is {minimum}"
+      :moved_by_smoothing(raw_answer) => "smoothing moved this answer further than its error bar allows for: before smoothing it was {raw_answer}, which is outside the {smoothing_level}% interval"
     }
   }
 }
@@ -135,4 +141,10 @@ pub fn judge_thinness(own_size: F64, min_effective_size: F64) -> Doubt? {
   } else {
     none
   }
+}
+
+// An interval goes by the smoothed weights, so it's blind to a few costly draws that lost theirs.
+// `low` and `high` are its ends at `smoothing_level`.
+pub fn judge_move(raw_answer: F64, low: F64, high: F64) -> Doubt? {
+  if low <= raw_answer <= high { none } else { :moved_by_smoothing(raw_answer) }
 }

@@ -60,3 +60,13 @@ test "an interval's doubts explain themselves" {
     "no draw shows how far off this answer could be"
   )
 }
+
+test "the answer before smoothing may be at either end of the interval" {
+  for inside in [1.0, 1.5, 2.0] { expect judge_move(inside, 1.0, 2.0) is none }
+  for outside in [0.999999, 2.000001] {
+    expect judge_move(outside, 1.0, 2.0) == :moved_by_smoothing(outside)
+  }
+}
+
+expect "{Doubt.moved_by_smoothing(0.00125)}"
+  == "smoothing moved this answer further than its error bar allows for: before smoothing it was 0.00125, which is outside the 95% interval"

@@ -2,6 +2,7 @@ import math
 import reweight { InvalidValue, Options, impossible }
 import ./helpers {
   indicator, is_thin, is_unsteady, pareto_tailed, parity, rounds_to, two_runs, unchanged, weighed,
+  with_outlier,
 }
 
 test "a mean has an interval of z errors on each side, from one run or several" {
@@ -107,11 +108,11 @@ test "a mean's interval only looks at draws that have weight" {
   }
 }
 
-test "an interval doesn't allow for what smoothing took away, as README.md warns" {
-  sample = weighed(List.filled_by(20_000, i => F64(i) / 20_000.0) + [6.05])
+test "an interval isn't widened for what smoothing took away" {
+  sample = with_outlier(6.05)
   raw = math.dot(sample.raw_weights, sample.draws) / math.sum(sample.raw_weights)
-  mean = sample.mean_interval(x => x).trusted()
+  mean = sample.mean_interval(x => x).regardless()
   expect rounds_to((raw - mean.value) / mean.standard_error, "2.5")
-  change = sample.change_from(unchanged(20_001), x => x).trusted()
+  change = sample.change_from(unchanged(20_001), x => x).regardless()
   expect rounds_to((raw - mean.value) / change.standard_error, "9.7")
 }
