@@ -115,17 +115,16 @@ fn ends(value: F64, standard_error: F64, z: F64) -> (F64, F64) {
 
 // Returns a percentile, between those that are z errors of its share below and above it.
 pub fn of_percentile(
-  take items: List<Weighted>,
+  ranking: Ranking,
   percent: Percent,
   efficiency: F64,
   level: Confidence,
 ) -> PercentileInterval {
-  require summaries.are_usable(items)
-  claim identical(result.value, summaries.percentiles(old items, [percent])[0])
+  proved require ranking.is_ordered()
+  claim identical(result.value, ranking.percentile(percent))
   claim result.low <= result.value <= result.high
   claim result.effective_size >= 0.0
 
-  ranking = Ranking.new(items)
   value = ranking.percentile(percent)
   noise = measure(percentile_parts(ranking.items, percent, value), efficiency)
   margin = 100.0 * confidence.normal_value(level) * noise.standard_error

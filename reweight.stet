@@ -10,7 +10,7 @@ import ./intervals
 import ./mixture
 import ./resampling
 import ./smoothing { are_weights, keeps_order }
-import ./summaries { Weighted, weighted }
+import ./summaries { Ranking, Weighted, weighted }
 import ./verdict
 
 pub type Confidence = confidence.Confidence
@@ -395,8 +395,14 @@ pub fn Sample.percentile_interval(
   claim if succeeds and result is :reliable(interval) { @supports(interval.effective_size) }
 
   items = @weighted_values(@weights, quantity, value => not value.is_nan())
-  interval = intervals.of_percentile(items, percent, @efficiency, level)
-  verdict.mark(interval, @interval_doubt(interval.effective_size))
+  if not summaries.are_usable(items) { panic("weights are finite") }
+  raw_answer = Ranking.new(@unsmoothed(items)).percentile(percent)
+  ranking = Ranking.new(items)
+  interval = intervals.of_percentile(ranking, percent, @efficiency, level)
+  judged = intervals.of_percentile(ranking, percent, @efficiency, verdict.smoothing_level)
+  doubt = @interval_doubt(interval.effective_size)
+    else verdict.judge_move(raw_answer, judged.low, judged.high)
+  verdict.mark(interval, doubt)
 }
 
 fn Sample.interval_doubt(self, own_size: F64) -> Doubt? {

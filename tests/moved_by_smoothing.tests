@@ -1,7 +1,7 @@
 // An interval is doubted if the answer before smoothing is outside it at the level of 95.
 import math
 import random
-import reweight { Confidence, Doubt, MeanInterval, Options, Run, Sample, impossible }
+import reweight { Confidence, Doubt, MeanInterval, Options, Percent, Run, Sample, impossible }
 import ./helpers { at, indicator, rounds_to, unchanged, weighed, with_outlier }
 
 fn is_moved(doubt: Doubt?, figure: Str) -> Bool {
@@ -45,7 +45,35 @@ test "a change takes both samples before smoothing" {
   expect is_moved(with_outlier(6.05).change_from(baseline, x => x).doubt(), "3415.951")
 }
 
+test "a percentile's interval is doubted at any level, though the plain percentile isn't" {
+  sample = with_outlier(6.05)
+  high = sample.percentile_interval(95.0, x => x)
+  expect high.regardless().low == 19_310.0 and high.regardless().high == 19_408.0
+  expect high.doubt() == :moved_by_smoothing(19_510.0)
+  wide = sample.percentile_interval(95.0, x => x, level: 99.9999999999)
+  expect wide.regardless().high > 19_510.0 and wide.doubt() == high.doubt()
+  expect sample.percentile(95.0, x => x) is :reliable(_)
+}
+
+test "a percentile's interval that holds the raw answer at 95 is reliable at any level" {
+  // Before smoothing the median is 12,516.
+  median = with_outlier(6.05).percentile_interval(50.0, x => x).trusted()
+  expect median.low == 12_270.0 and median.high == 12_536.0
+  expect with_outlier(6.05).percentile_interval(50.0, x => x, level: 50.0).trusted().high < 12_516.0
+  expect with_outlier(4.0).percentile_interval(each(50.0, 95.0), x => x) is :reliable(_)
+}
+
+test "a raw percentile at an end of the interval is inside it, even if that's infinite" {
+  sample = with_outlier(6.05)
+  top = each(20_000.0, F64.infinity())
+  expect sample.percentile_interval(95.0, x => if x >= 19_408.0 { top } else { x }).trusted().high
+    == top
+  expect sample.percentile_interval(95.0, x => if x >= 19_409.0 { top } else { x }).doubt()
+    == :moved_by_smoothing(top)
+}
+
 test "every other doubt comes first" {
+  expect with_outlier(6.05).percentile_interval(99.9, x => x) is :unreliable(_, :thin_answer(_, _))
   expect with_outlier(6.1).mean_interval(x => x) is :unreliable(_, :inflated_size(_, _))
   strict = with_outlier(6.05, Options { min_effective_size: 4000.0 })
   expect strict.mean_interval(x => indicator(x > 19_900.0)) is :unreliable(_, :thin_answer(_, _))
@@ -68,6 +96,8 @@ test "a draw that has no weight isn't in the raw answer, even if it has a raw we
   expect sample.raw_weights[1] > 0.0 and sample.weights[1] == 0.0
   mean = sample.mean_interval(x => if x < 2.0 { panic("it has no weight") } else { x - 2.0 })
   expect is_moved(mean.doubt(), "11740.96")
+  high = sample.percentile_interval(95.0, x => if x < 2.0 { F64.nan() } else { x - 2.0 })
+  expect high.doubt() == :moved_by_smoothing(19_510.0)
 }
 
 test "the quantity is still called once for each draw" {
@@ -129,6 +159,28 @@ test "a mean and a change are judged by the plain formula, whatever the level" (
   expect is_judged_by(change_doubt, raw_change, change.low, change.high)
 }
 
+test "a percentile is judged by the plain formula, whatever the level" (
+  heights: List<u8>,
+  level: Confidence,
+  seed: Int,
+) {
+  var rng = random.new(seed)
+  sample = with_heavier(heights, edit rng)
+  percent = Percent(90.0 + 9.0 * rng.float())
+
+  // The values are in ascending order already.
+  wanted = percent / 100.0 * math.sum(sample.raw_weights)
+  var raw_answer = 0, total = 0.0
+  while total < wanted {
+    raw_answer += 1
+    total += sample.raw_weights[raw_answer]
+  }
+
+  interval = sample.percentile_interval(percent, x => x).regardless()
+  doubt = sample.percentile_interval(percent, x => x, level).doubt()
+  expect is_judged_by(doubt, F64(raw_answer), interval.low, interval.high)
+}
+
 test "several runs are doubted as one is" {
   log_new = List.filled_by(20_000, i => F64(i) / 20_000.0) + [6.05]
   sample = reweight.from_runs([(0, 10_000), (10_000, 20_001)].map(((start, end)) => {
@@ -138,4 +190,5 @@ test "several runs are doubted as one is" {
   }))
 
   expect is_moved(sample.mean_interval(x => x).doubt(), "11740.96")
+  expect sample.percentile_interval(95.0, x => x).doubt() == :moved_by_smoothing(19_510.0)
 }
