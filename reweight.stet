@@ -203,6 +203,49 @@ pub fn Sample.mean(self, quantity: fn(T) -> F64) -> Estimate<F64> fails InvalidV
 // meet the condition. The quantity is only called for those, and the condition for any with weight.
 pub fn Sample.mean_where(self, condition: fn(T) -> Bool, quantity: fn(T) -> F64) -> Estimate<F64>
     fails ConditionError {
+  spec values = @draws.map(quantity)
+  claim succeeds
+    == ((any i in 0..values.size { @counts(i, condition) }) and every i in 0..values.size {
+      if @counts(i, condition) { values[i].is_finite() }
+    })
+
+  claim if fails error {
+    match error {
+      :no_draw_counts => every i in 0..values.size { not @counts(i, condition) }
+      :invalid_value(invalid) => @counts(invalid.draw, condition)
+        and not values[invalid.draw].is_finite()
+        and every i in 0..invalid.draw {
+          if @counts(i, condition) { values[i].is_finite() }
+        }
+    }
+  }
+
+  claim if succeeds {
+    identical(
+      result.regardless(),
+      summaries.mean_of_part(weighted(values, @counted(@weights, condition))),
+    )
+  }
+
+  claim if succeeds {
+    (any i in 0..values.size { @counts(i, condition) and values[i] <= result.regardless() })
+      and any i in 0..values.size { @counts(i, condition) and result.regardless() <= values[i] }
+  }
+
+  claim if succeeds {
+    size = @efficiency * effective_count(@counted(@weights, condition))
+    raw_size = @efficiency * effective_count(@counted(@raw_weights, condition))
+    if @doubt is not none {
+      identical(result.doubt(), @doubt)
+    } else if size == 0.0 or size < @min_effective_size {
+      result.doubt() == :thin_answer(size, @min_effective_size)
+    } else if raw_size < @min_effective_size {
+      result.doubt() == :dominant_draws(raw_size, @min_effective_size)
+    } else {
+      result is :reliable(_)
+    }
+  }
+
   weights = List.filled_by(@draws.size, i => {
     if @weights[i] > 0.0 and condition(@draws[i]) { @weights[i] } else { 0.0 }
   })
@@ -289,9 +332,11 @@ pub fn Sample.mean_interval(
   claim if fails error { @is_unusable(error.draw, quantity) }
   claim if succeeds {
     interval = result.regardless()
+    raw_answer = summaries.mean(weighted(@draws.map(quantity), @raw_shares()))
+    ends = intervals.ends_at(interval, 95.0)
     identical(interval.value, summaries.mean(weighted(@draws.map(quantity), @weights)))
       and interval.low <= interval.value <= interval.high
-      and is_verdict(result.doubt(), interval.effective_size, self, self)
+      and is_verdict(result.doubt(), interval.effective_size, raw_answer, ends, self, self)
   }
 
   claim if succeeds and result is :reliable(interval) { @supports(interval.effective_size) }
@@ -299,10 +344,9 @@ pub fn Sample.mean_interval(
   items = @weighted_values(@weights, quantity, F64.is_finite)
   interval =
     intervals.around(summaries.mean(items), intervals.mean_terms(items), @efficiency, level)
-  (low, high) = intervals.ends_at(interval, verdict.smoothing_level)
-  doubt = @interval_doubt(interval.effective_size)
-    else verdict.judge_move(summaries.mean(@unsmoothed(items)), low, high)
-  verdict.mark(interval, doubt)
+  raw_mean = summaries.mean(@unsmoothed(items))
+  judged = intervals.ends_at(interval, verdict.smoothing_level)
+  verdict.mark(interval, @interval_doubt(self, interval.effective_size, raw_mean, judged))
 }
 
 // Estimates this sample's mean less the baseline's, with its standard error and an interval at
@@ -331,9 +375,19 @@ pub fn Sample.change_from(
     interval = result.regardless()
     after = summaries.mean(weighted(@draws.map(quantity), @weights))
     before = summaries.mean(weighted(baseline.draws.map(quantity), baseline.weights))
+    raw_after = summaries.mean(weighted(@draws.map(quantity), @raw_shares()))
+    raw_before = summaries.mean(weighted(baseline.draws.map(quantity), baseline.raw_shares()))
+    ends = intervals.ends_at(interval, 95.0)
     identical(interval.value, after - before)
       and interval.low <= interval.value <= interval.high
-      and is_verdict(result.doubt(), interval.effective_size, self, baseline)
+      and is_verdict(
+        result.doubt(),
+        interval.effective_size,
+        raw_after - raw_before,
+        ends,
+        self,
+        baseline,
+      )
   }
 
   claim if succeeds and result is :reliable(interval) {
@@ -358,17 +412,10 @@ pub fn Sample.change_from(
     level,
   )
 
-  minimum = max(@min_effective_size, baseline.min_effective_size)
-  (low, high) = intervals.ends_at(interval, verdict.smoothing_level)
   raw_change =
     summaries.mean(@unsmoothed(items)) - summaries.mean(baseline.unsmoothed(baseline_items))
-  doubt = @doubt
-    else baseline.doubt
-    else verdict.judge_steadiness(@tail)
-    else verdict.judge_steadiness(baseline.tail)
-    else verdict.judge_thinness(interval.effective_size, minimum)
-    else verdict.judge_move(raw_change, low, high)
-  verdict.mark(interval, doubt)
+  judged = intervals.ends_at(interval, verdict.smoothing_level)
+  verdict.mark(interval, @interval_doubt(baseline, interval.effective_size, raw_change, judged))
 }
 
 // Estimates a percentile as `percentile` does, with an interval at `level` percent.
@@ -386,10 +433,21 @@ pub fn Sample.percentile_interval(
 
   claim if succeeds {
     interval = result.regardless()
-    plain = summaries.percentiles(weighted(@draws.map(quantity), @weights), [percent])[0]
+    values = @draws.map(quantity)
+    plain = summaries.percentiles(weighted(values, @weights), [percent])[0]
+    raw = summaries.percentiles(weighted(values, @raw_shares()), [percent])[0]
+    at_95 =
+      intervals.of_percentile(Ranking.new(weighted(values, @weights)), percent, @efficiency, 95.0)
     identical(interval.value, plain)
       and interval.low <= interval.value <= interval.high
-      and is_verdict(result.doubt(), interval.effective_size, self, self)
+      and is_verdict(
+        result.doubt(),
+        interval.effective_size,
+        raw,
+        (at_95.low, at_95.high),
+        self,
+        self,
+      )
   }
 
   claim if succeeds and result is :reliable(interval) { @supports(interval.effective_size) }
@@ -400,15 +458,26 @@ pub fn Sample.percentile_interval(
   ranking = Ranking.new(items)
   interval = intervals.of_percentile(ranking, percent, @efficiency, level)
   judged = intervals.of_percentile(ranking, percent, @efficiency, verdict.smoothing_level)
-  doubt = @interval_doubt(interval.effective_size)
-    else verdict.judge_move(raw_answer, judged.low, judged.high)
+  doubt = @interval_doubt(self, interval.effective_size, raw_answer, (judged.low, judged.high))
   verdict.mark(interval, doubt)
 }
 
-fn Sample.interval_doubt(self, own_size: F64) -> Doubt? {
+// `ends` are the interval's at the level of 95. If it's from one sample, that's its baseline too.
+fn Sample.interval_doubt(
+  self,
+  baseline: Sample<T>,
+  own_size: F64,
+  raw_answer: F64,
+  ends: (F64, F64),
+) -> Doubt? {
+  claim is_verdict(result, own_size, raw_answer, ends, self, baseline)
+
   @doubt
+    else baseline.doubt
     else verdict.judge_steadiness(@tail)
-    else verdict.judge_thinness(own_size, @min_effective_size)
+    else verdict.judge_steadiness(baseline.tail)
+    else verdict.judge_thinness(own_size, max(@min_effective_size, baseline.min_effective_size))
+    else verdict.judge_move(raw_answer, ends.0, ends.1)
 }
 
 // A condition can leave a handful of draws, however many the sample has. So those that have these
@@ -429,6 +498,13 @@ fn Sample.weighted_values(
 ) -> List<Weighted> fails InvalidValue {
   proved require weights.size == @draws.size, every weight in weights { weight >= 0.0 }
   claim if succeeds { identical(result, weighted(@draws.map(quantity), weights)) }
+  claim succeeds
+    == every i in 0..weights.size { weights[i] == 0.0 or is_usable(quantity(@draws[i])) }
+  claim if fails error {
+    0 <= error.draw < weights.size
+      and weights[error.draw] > 0.0
+      and not is_usable(quantity(@draws[error.draw]))
+  }
 
   var items = List<Weighted>()
   for draw, weight in weights {
@@ -443,12 +519,33 @@ fn Sample.weighted_values(
 
 // Given the values of the draws that have weight, returns them with their weights before smoothing.
 fn Sample.unsmoothed(self, items: [Weighted]) -> List<Weighted> {
+  claim every values: [F64] {
+    if values.size == @weights.size and identical(items, weighted(values, @weights)) {
+      identical(result, weighted(values, @raw_shares()))
+    }
+  }
+
   // They're scaled as `weights` were, so if nothing was smoothed, not even rounding moves an
   // answer.
   raw_weights = normalized(@raw_weights)
   var raw_items = List<Weighted>(), next = 0
   for draw, weight in @weights {
+    invariant every values: [F64] {
+      if values.size == @weights.size and identical(items, weighted(values, @weights)) {
+        next == weighted(values, @weights[..draw]).size
+          and identical(raw_items, weighted(values, @raw_shares()[..draw]))
+      }
+    }
+
     if weight == 0.0 { continue }
+    prove every values: [F64] {
+      if values.size == @weights.size and identical(items, weighted(values, @weights)) {
+        identical(items[next].value, values[draw])
+      }
+    } by {
+      summaries.finds_weighted(values, @weights, draw)
+    }
+
     if raw_weights[draw] > 0.0 {
       raw_items.push(Weighted { value: items[next].value, weight: raw_weights[draw] })
     }
@@ -567,6 +664,21 @@ pub spec fn Sample.follows(self, options: Options, input_doubt: Doubt?) -> Bool 
     })
 }
 
+pub spec fn Sample.counts(self, draw: Int, condition: fn(T) -> Bool) -> Bool {
+  0 <= draw < @draws.size and @weights[draw] > 0.0 and condition(@draws[draw])
+}
+
+// These weights, with 0 for each draw that doesn't count.
+pub spec fn Sample.counted(self, weights: [F64], condition: fn(T) -> Bool) -> [F64] {
+  range_list(0, weights.size).map(i => if @counts(i, condition) { weights[i] } else { 0.0 })
+}
+
+// Each draw's share of the weight before smoothing, or 0 if it has no weight after it.
+pub spec fn Sample.raw_shares(self) -> [F64] {
+  shares = normalized(@raw_weights)
+  range_list(0, @weights.size).map(i => if @weights[i] > 0.0 { shares[i] } else { 0.0 })
+}
+
 pub spec fn Sample.has_finite_values(self, quantity: fn(T) -> F64) -> Bool {
   every i in 0..@draws.size { @weights[i] == 0.0 or quantity(@draws[i]).is_finite() }
 }
@@ -580,11 +692,13 @@ pub spec fn Sample.supports(self, own_size: F64) -> Bool {
   @doubt is none and own_size > 0.0 and own_size >= @min_effective_size
 }
 
-// The doubt is the first that applies to an interval of this size. If it's from one sample, that's
-// its baseline too.
+// The doubt is the first that applies to an interval that has this size, this answer before
+// smoothing, and these ends at the level of 95. If it's from one sample, that's its baseline too.
 pub spec fn is_verdict<T: Owned>(
   doubt: Doubt?,
   own_size: F64,
+  raw_answer: F64,
+  ends: (F64, F64),
   sample: Sample<T>,
   baseline: Sample<T>,
 ) -> Bool {
@@ -599,7 +713,9 @@ pub spec fn is_verdict<T: Owned>(
     doubt == :unsteady_error(shape)
   } else if own_size == 0.0 or own_size < minimum {
     doubt == :thin_answer(own_size, minimum)
-  } else {
+  } else if ends.0 <= raw_answer <= ends.1 {
     doubt is none
+  } else {
+    doubt is some(:moved_by_smoothing(carried)) and identical(carried, raw_answer)
   }
 }

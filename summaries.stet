@@ -10,6 +10,8 @@ pub data Weighted { value: F64, weight: F64 }
 
 // The values that have weight, each with its weight.
 pub spec fn weighted(values: [F64], weights: [F64]) -> [Weighted] {
+  claim result.size <= weights.size
+
   if weights.size == 0 or weights.size > values.size { return [] }
   last = weights.size - 1
   before = weighted(values, weights[..last])
@@ -20,12 +22,24 @@ pub spec fn weighted(values: [F64], weights: [F64]) -> [Weighted] {
   }
 }
 
+// It's between the least and the greatest of their values.
+pub spec fn is_among(value: F64, items: [Weighted]) -> Bool {
+  (any item in items { item.value <= value }) and any item in items { value <= item.value }
+}
+
 // The values are finite, and their weights add up to 1.
 pub fn mean(items: [Weighted]) -> F64 {
   require not items.is_empty()
+  claim if items.all(item => item.value.is_finite()) { result.is_nan() or is_among(result, items) }
 
   var total = math.ExactSum.new(), low = items[0].value, high = low
   for item in items {
+    invariant if items.all(each => each.value.is_finite()) {
+      low <= high
+        and (any each in items { each.value == low })
+        and any each in items { each.value == high }
+    }
+
     total.add_product(item.value, item.weight)
     low = min(low, item.value)
     high = max(high, item.value)
@@ -38,10 +52,13 @@ pub fn mean(items: [Weighted]) -> F64 {
 // The values are finite, and have only a part of the weight.
 pub fn mean_of_part(items: [Weighted]) -> F64 {
   require not items.is_empty()
+  claim if items.all(item => item.value.is_finite()) { is_among(result, items) }
 
   // The weights are divided first, since a tiny weight times a value may be too small for a float.
   total = math.exact_sum(items.map(item => item.weight))
-  mean(items.map(item => Weighted { value: item.value, weight: item.weight / total }))
+  average = mean(items.map(item => Weighted { value: item.value, weight: item.weight / total }))
+  if average.is_nan() { panic("values and weights are finite") }
+  average
 }
 
 // Returns, for each percent, the least value that has that much of the weight at or below it.
