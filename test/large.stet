@@ -37,6 +37,11 @@ fn main() {
     if not estimate.is_near(new_mean, 0.01) { panic("{estimate} should be near {new_mean}") }
   }
 
+  // The upper half of a normal distribution has its mean sqrt(2 / pi) deviations up.
+  upper = timed("mean_where", () => sample.mean_where(x => x > new_mean, x => x).trusted())
+  expected = new_mean + (2.0 / math.pi).sqrt()
+  if not upper.is_near(expected, 0.01) { panic("{upper} should be near {expected}") }
+
   // Under the middle run's assumptions the mean is 0, so the change is the new mean too.
   baseline = reweight.from_runs(runs.map(run => Run { ..run, log_new: run.log_old[1] }))
   average = timed("mean_interval", () => sample.mean_interval(x => x, 99.99).trusted())
