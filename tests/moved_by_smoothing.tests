@@ -119,6 +119,16 @@ test "rounding never raises the doubt if nothing was smoothed" (seed: Int) {
   expect mean.low == mean.high
 }
 
+test "a change that's only rounding keeps its verdict if nothing was smoothed" (seed: Int) {
+  var rng = random.new(seed)
+  draws = List.filled_by(1000, _ => rng.normal())
+  logs = draws.map(x => -0.5 * x.powi(2))
+  sample = reweight.from_run(copy draws, logs, logs.map(log => log + 7.3))
+  change = sample.change_from(reweight.from_run(draws, logs, logs), x => x)
+  expect change.regardless().value.abs() < 1e-15
+  expect change is :reliable(_) | :unreliable(_, :thin_answer(_, _))
+}
+
 // 3,000 draws that have a light tail, a few that are heavier, and one that's impossible.
 fn with_heavier(heights: [u8], edit rng: random.Rng) -> Sample<F64> {
   rare = heights.first_items(3).map(height => 1.0 + F64(height) / 80.0)
