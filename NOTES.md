@@ -5,6 +5,10 @@
   the sample's doubt, but rule 5 forbids that, so the rule was kept. The draws that count need the
   minimum effective size, after smoothing and before it, as a whole sample does. So by default, a mean
   among 99 busy days is unreliable, however many days there are in all.
+- **Should rule 11 spare a change that's only rounding?** Such a change isn't thin, as the owner
+  decided, and if neither sample was smoothed its verdict is what it was. If they were, the change
+  before smoothing is rounding too, and may be outside so narrow an interval. Rule 11 has no exception,
+  so 87 of 200 such changes were doubted, in a trial with 4,000 draws.
 
 ## Rules that must always hold
 1. Smoothing never reverses the order of two weights.

@@ -38,6 +38,7 @@ tmp/demo`.
 | `from_run(draws, log_old, log_new)` | A `Sample`. The logs are natural, and may leave out constants. Use `reweight.impossible` (-infinity) for a draw that the new assumptions rule out. |
 | `from_runs(runs)` | A `Sample` from several runs. |
 | `sample.mean(quantity)` | An average, or a probability if the quantity is 1 or 0. |
+| `sample.mean_where(condition, quantity)` | The average among just the draws that meet the condition. |
 | `sample.percentile(percent, quantity)` | The least value with that much of the weight at or below it. `percentiles` takes a list. |
 | `sample.mean_interval(quantity)` | The mean, with its standard error and an interval. |
 | `sample.change_from(baseline, quantity)` | The sample's mean less the baseline's, with its standard error and an interval. |
@@ -52,6 +53,7 @@ Means, percentiles, intervals and resampled draws come as an `Estimate`. Match o
 The largest weights don't always follow a Pareto curve, as when they fall in two groups. If smoothing
 could then move an answer by over two standard errors, it's skipped, unless the tail is heavy.
 Those errors go by the larger of each draw's weights before and after, so they can exceed an interval's.
+An interval's verdict, below, also goes by the error that it reports.
 
 ## Several runs
 Each `Run` has its `draws`, their `log_new`, and in `log_old` their log densities under *every*
@@ -79,12 +81,28 @@ counts as 1, and above 10 it's invalid.
 
 The verdict judges the weights, and it's a statistical test that can be wrong. It can't see outcomes
 that the old assumptions never produce. Nor does it judge your question: a very rare event, or the
-mean of a quantity with a heavy tail of its own, needs more draws than it asks for. An interval's
-verdict, below, also counts the draws that its answer rests on.
+mean of a quantity with a heavy tail of its own, needs more draws than it asks for. The verdicts of
+an interval and of a mean with a condition, below, also count the draws that the answer rests on.
 
 A rare outcome can be missing from the draws, or be smoothed away while the effective size grows by
-a factor of 4 or less, and the answer is then still called reliable. For example, one draw in 20,001
-that has 1.2% of the raw weight can be left with 0.009%, at a factor of 3.7.
+a factor of 4 or less, and an answer without an interval is then still called reliable. For example,
+one draw in 20,001 that has 1.2% of the raw weight can be left with 0.009%, at a factor of 3.7.
+
+## A mean with a condition
+For the mean wait on busy days alone, write
+`sample.mean_where(day => day.patients >= 40, day => day.longest_wait_minutes)`.
+
+A draw counts if it has weight and meets the condition. Those draws keep their `weights`, and nothing
+is fitted or smoothed again. The quantity is only called for them. It fails with `:no_draw_counts`, or
+with `:invalid_value` for the first that's NaN or infinite, by its position in the whole sample.
+
+| A mean with a condition is unreliable with | When |
+|-|-|
+| The sample's doubt | It has one. |
+| `:thin_answer` | The effective size of the draws that count is under `min_effective_size`. By default it takes at least 100 of them. |
+| `:dominant_draws` | It was under that before smoothing. |
+
+The tail and the factor of 4 are only judged for the whole sample.
 
 ## Error bars
 To see what the new assumptions changed, make a baseline from the same draws, with the old densities
@@ -127,14 +145,16 @@ or a change also has its `standard_error`. NOTES.md has the formulas.
 | The sample's doubt, or else the baseline's | It has one. |
 | `:unsteady_error` | The sample's tail shape, or else the baseline's, is above 0.5, whatever the threshold. |
 | `:thin_answer` | Its own effective size is 0, or under `min_effective_size`. By default a probability needs more than 25 draws on each side. A constant's mean, the 0th or 100th percentile, and a sample's change from itself are always thin. |
+| `:moved_by_smoothing` | The answer from the weights before smoothing is outside the 95% interval, whatever `level` is. An end counts as inside. A change takes both samples before smoothing. The doubt has that answer. |
 
 Intervals have limits:
 - They're too narrow when the weights or the values are very skewed, even if they're reliable.
 - They're too wide for runs that lie far apart.
-- They don't allow for what smoothing took away. In the example of one draw in 20,001 above, a reliable
-  mean can be 2.5 of its errors from what the raw weights give, and a change nearly 10.
+- They aren't widened for what smoothing took away. They're doubted instead, but only once it moves the
+  answer out of the 95% interval. So at a lower level, a reliable one can leave out the raw answer.
 - They don't allow for rounding. If two samples' densities differ only by a constant, a change in the
-  mean's last digit can be called reliable, with an interval that leaves out 0.
+  mean's last digit can be called reliable, with an interval that leaves out 0. If the samples were
+  smoothed, rounding alone can also give such a change `:moved_by_smoothing`.
 
 ## What's proved
 The proofs are about calls that don't panic. The generic code is proved for the types of draw and the
@@ -149,11 +169,14 @@ others. Each rule holds from one run or several.
 | An impossible draw has a weight of exactly 0. Changing the value of a draw that has no weight changes no mean, percentile or interval. | |
 | `weights` are the smoothed ones, unless the tail isn't heavy and the check for a poor fit fails. Then they're the raw ones, rescaled. | That check, and so how far smoothing can move an answer. |
 | A mean or a percentile is worked out from `weights`, and each percentile is the value of a draw that has weight. They fail exactly when such a draw's value is NaN, or for a mean, infinite. | A mean's arithmetic, and which value a percentile picks. |
+| A mean with a condition is worked out from the `weights` of the draws that count. It lies between the least and the greatest of their values, and no other draw's value changes it. It fails exactly when no draw counts, or one that does has a NaN or infinite value, and names the first. | Its arithmetic, and that the quantity isn't called for other draws. |
+| Its verdict is the first row of its table that applies. | Working out the two sizes. |
 | The tail is `:flat` only if the five largest raw weights tie, and the rest of it ties with those or with the largest weight outside it. It's `:too_short` only if it has under five weights, or its fifth ties with that one outside it. Otherwise its shape is the one that was fitted to the largest raw weights. | The tail's length, the spreading of ties, and the fit. |
 | If that shape is above the threshold, every mean, percentile and resample is marked unreliable. A sample's verdict is the first row of its table above that applies, by the caller's options, and reliable if none does. It reports the numbers that it was judged by. An efficiency above 1 adds nothing. | Working out the effective sizes, the default threshold (which is proved to be at most 0.7) and whether a run is inconsistent. So it's only tested that a handful of draws is never called reliable. |
 | If the effective size is more than 4 times what it was before smoothing, no mean, percentile or resample is reliable, whatever the options are. | Working out the two sizes. |
 | Every interval contains its estimate, which is exactly what `mean` or `percentile` gives, or the difference of the two means. | How wide it is: the terms, the standard error, z, and which efficiency a change uses. |
 | An interval's verdict is the first row of its table that applies, by the own size that it reports. So it's never reliable if a sample behind it is doubted, or that size is 0 or under either sample's minimum. | Working out the own size. |
+| At any level, an interval is never reliable if the answer before smoothing is outside the interval that the same call gives at 95. That answer is the plain one by the rescaled raw weights of the draws that have weight, and it's what the doubt carries. | A mean's arithmetic, which value a percentile picks, and the rescaling. |
 | An interval fails exactly when a plain mean or percentile would, or a change's samples differ in length. The error is true of the lengths, or of the sample and draw, that it names. The baseline is blamed only if the sample's values are usable. | That valid input never panics. |
 | Resampling returns exactly the requested number of draws, each an original one that has weight. | How often each is picked. |
 
@@ -163,7 +186,8 @@ simulation. They don't compare with another implementation.
 Some things are checked on every call, and panic if they're false. A percent outside 0 to 100, a
 level that isn't above 0 and below 100, a negative count or an invalid option is the caller's mistake.
 Only a bug here could make a mixture's log density infinite, put a raw weight outside 0 to 1, leave no
-draw with any weight, or give an interval an infinite weight, or an estimate, error or own size of NaN.
+draw with any weight, make a mean with a condition NaN, or give an interval an infinite weight, or an
+estimate, error or own size of NaN.
 
 Weighing a million draws takes about 60 ms, and three runs of a million about half a second.
-On those three million, an interval takes 0.2 seconds at most.
+On those three million, a mean with a condition takes about 0.1 seconds, and an interval 0.4 at most.
