@@ -252,6 +252,10 @@ pub fn Sample.mean_where(self, condition: fn(T) -> Bool, quantity: fn(T) -> F64)
 
   if weights.all(weight => weight == 0.0) { fail :no_draw_counts }
   items = @weighted_values(weights, quantity, F64.is_finite) catch e { fail :invalid_value(e) }
+  prove every item in items {
+    any i in 0..values.size { @counts(i, condition) and item.value == values[i] }
+  }
+
   verdict.mark(summaries.mean_of_part(items), @doubt else @part_doubt(weights))
 }
 
