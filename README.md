@@ -157,28 +157,37 @@ Intervals have limits:
   smoothed, rounding alone can also give such a change `:moved_by_smoothing`.
 
 ## What's proved
-The proofs are about calls that don't panic. The generic code is proved for the types of draw and the
-quantities that this folder's code uses, such as a float that's its own quantity, and only tested with
-others. Each rule holds from one run or several.
+Each rule holds from one run or several. They all share three limits:
+- The proofs are about calls that don't panic. That valid input never panics is only tested.
+- They're for the types of draw and the quantities that this folder's code uses, such as a float that's
+  its own quantity. Others are only tested.
+- They don't show that an answer is accurate. A verdict is proved to follow from the tail's shape and
+  the effective sizes, but working those out is only tested. So are a mean's arithmetic, which value a
+  percentile picks, and scaling weights to add up to 1.
 
-| Proved | Where the proof stops, and only tests go on |
+| Proved | Also only tested |
 |-|-|
-| `from_run` and `from_runs` fail exactly when a list has the wrong size, a log density is invalid, or no draw is possible. The error is true of the run and draw that it names. | That valid input never panics. |
-| A draw's raw weight is exp(`log_new` - `log_old`), scaled so that the largest ratio gives 1. For several runs, the old density is mixed from each run's size and its density at that draw. | The accuracy of `exp` and `ln`, and adding up the mixture's terms. |
-| Smoothing never reverses the order of two weights, and equal weights stay equal. | The smoothed values, and that they add up to 1. |
+| `from_run` and `from_runs` fail exactly when a list has the wrong size, a log density is invalid, or no draw is possible. The error is true of the run and draw that it names. | |
+| A draw's raw weight is exp(`log_new` - `log_old`), scaled so that the largest is 1. For several runs, the old density is mixed from each run's size and its density at that draw. | The accuracy of `exp` and `ln`, and adding up the mixture's terms. |
+| Smoothing never reverses the order of two weights, and equal weights stay equal. | The smoothed values. |
 | An impossible draw has a weight of exactly 0. Changing the value of a draw that has no weight changes no mean, percentile or interval. | |
-| `weights` are the smoothed ones, unless the tail isn't heavy and the check for a poor fit fails. Then they're the raw ones, rescaled. | That check, and so how far smoothing can move an answer. |
-| A mean or a percentile is worked out from `weights`, and each percentile is the value of a draw that has weight. They fail exactly when such a draw's value is NaN, or for a mean, infinite. | A mean's arithmetic, and which value a percentile picks. |
-| A mean with a condition is worked out from the `weights` of the draws that count. It lies between the least and the greatest of their values, and no other draw's value changes it. It fails exactly when no draw counts, or one that does has a NaN or infinite value, and names the first. | Its arithmetic, and that the quantity isn't called for other draws. |
-| Its verdict is the first row of its table that applies. | Working out the two sizes. |
-| The tail is `:flat` only if the five largest raw weights tie, and the rest of it ties with those or with the largest weight outside it. It's `:too_short` only if it has under five weights, or its fifth ties with that one outside it. Otherwise its shape is the one that was fitted to the largest raw weights. | The tail's length, the spreading of ties, and the fit. |
-| If that shape is above the threshold, every mean, percentile and resample is marked unreliable. A sample's verdict is the first row of its table above that applies, by the caller's options, and reliable if none does. It reports the numbers that it was judged by. An efficiency above 1 adds nothing. | Working out the effective sizes, the default threshold (which is proved to be at most 0.7) and whether a run is inconsistent. So it's only tested that a handful of draws is never called reliable. |
-| If the effective size is more than 4 times what it was before smoothing, no mean, percentile or resample is reliable, whatever the options are. | Working out the two sizes. |
-| Every interval contains its estimate, which is exactly what `mean` or `percentile` gives, or the difference of the two means. | How wide it is: the terms, the standard error, z, and which efficiency a change uses. |
-| An interval's verdict is the first row of its table that applies, by the own size that it reports. So it's never reliable if a sample behind it is doubted, or that size is 0 or under either sample's minimum. | Working out the own size. |
-| At any level, an interval is never reliable if the answer before smoothing is outside the interval that the same call gives at 95. That answer is the plain one by the rescaled raw weights of the draws that have weight, and it's what the doubt carries. | A mean's arithmetic, which value a percentile picks, and the rescaling. |
-| An interval fails exactly when a plain mean or percentile would, or a change's samples differ in length. The error is true of the lengths, or of the sample and draw, that it names. The baseline is blamed only if the sample's values are usable. | That valid input never panics. |
+| `weights` are the smoothed ones if the tail is heavy, or passes the check for a poor fit. Otherwise they're the raw ones, scaled. | That check, and so how far smoothing can move an answer. |
+| A mean or a percentile is worked out from `weights`, and a percentile is the value of a draw that has weight. They fail exactly when such a draw's value is NaN, or for a mean, infinite. | |
+| A mean with a condition is worked out from the `weights` of the draws that count. It lies between the least and the greatest of their values, and no other draw's value changes it. It fails exactly when no draw counts, or one that does is NaN or infinite, and names the first. | That the quantity isn't called for other draws. |
+| The tail's shape is the one that was fitted to the largest raw weights. The tail is only `:too_short` if under five of its weights stand out from those below it, and only `:flat` if the five largest tie, along with any others that stand out. | The tail's length, how ties are treated in the fit, and the fit itself. |
+| A sample's verdict is the first row of its table that applies, by the caller's options, or reliable if none does. A doubt has the numbers that it was judged by. An efficiency above 1 adds nothing. | Whether a run is inconsistent. The default threshold is only proved to be at most 0.7. |
+| No mean, percentile or resample is reliable if the tail's shape is above the threshold, or if smoothing multiplied the whole sample's effective size by more than 4. | |
+| The verdict of an interval, or of a mean with a condition, is the first row of its table that applies. So neither is reliable if a sample behind it is doubted, or its own effective size is 0 or under the minimum. | |
+| Every interval contains its estimate, which is exactly what `mean` or `percentile` gives, or the difference of the two means. | How wide it is, including the effect of `level` and which efficiency a change uses. |
+| At any level, an interval is never reliable if the answer before smoothing is outside the interval that the same call gives at 95. That answer uses the raw weights of the draws that have weight, and it's what the doubt carries. | |
+| An interval fails exactly when a plain mean or percentile would, or a change's samples differ in length. The error is true of the lengths, or the sample and draw, that it names. The baseline is blamed only if the sample's values are usable. | |
 | Resampling returns exactly the requested number of draws, each an original one that has weight. | How often each is picked. |
+
+It isn't proved that a reliable answer rests on more than a handful of draws. The tests check that a
+handful can't have most of the weight of a reliable sample, or of the draws that count. But a change can
+be reliable, and far off, when the two sets of assumptions differ on only a few draws. And where a
+percent falls exactly between two values, rounding can make a percentile the higher one. REVIEWS.md has
+an example of each.
 
 The tests use known distributions, plain versions of the formulas, generated input and a repeated
 simulation. They don't compare with another implementation.
