@@ -58,3 +58,56 @@ I also saw three limits that the owner has accepted, or that come with the metho
 3, between runs eight deviations apart, turned a probability of 0.5 into a reliable 0.047. A tail of
 shape 0.9 passed as reliable in 2 of 60 simulations, and in 13 of 60 with coarse counts. And a change
 that's only rounding was reliable and left out 0 in 8 of 200.
+
+## 2027-01-09, second review, at 464faec
+I looked where the review above didn't, from a separate program: weights that tie or nearly tie, rounded
+log densities, resampling, and a caller's own build. The code is the same, so that review's bugs and gaps
+are still open. Its conventions for inputs apply here too.
+
+These were right:
+- On 500 samples of counts, shuffling the draws, adding constants and adding impossible draws changed
+  neither a mean's interval nor its verdict. Reordering runs and adding an empty one changed neither a
+  mean nor its verdict.
+- On 300 samples, resampling gave the requested number, repeated by its seed, never picked a draw that
+  has no weight, and picked each within two of its share.
+- Records work as draws, and so does a `unique` type for a mean or a change. README.md's first example
+  passes `stet release` in a new project, where `stet prove deps` passes too.
+- Nothing panicked. On three million draws, no call took 2 seconds, even with an efficiency of 1e-300,
+  100,001 percentiles or a resample of 20 million.
+
+### Bug
+1. **A heavy tail of counts is called reliable if its weights nearly tie, but not exactly.** That happens
+   when a second, continuous input changes a little too, or when log densities were stored as F32.
+   - Input: 100,000 draws in ascending order. The values 0 to 7 occur 80,000, 16,000, 3,200, 640, 128,
+     26, 5 and 1 times. Draw i has a new log density of 0.9 * ln 5 * its value + 1e-8 * (i mod 100).
+   - Right answer: `:heavy_tail`, by SPEC.md and rule 3. Each step is five times as rare and 5^0.9 times
+     as heavy, so the shape is 0.9. Without the last term, which changes no weight by one part in a
+     million, the package says so too, with a shape of 0.88.
+   - It gave a shape of 0.49 and a reliable mean of 2.67, where the distribution that these counts follow
+     has a new mean of 5.73. A percentile, a mean with a condition and a resample were reliable too.
+   - With random draws: a day has each further fault with a chance of 0.2, which becomes 0.2^0.1, and it
+     also has a standard normal input. In 100 simulations of 100,000 days, all 100 tails were heavy. When
+     the normal's mean also moved by 0.01, or by just 1e-6, none was. At 0.01, 76 means were reliable,
+     from 2.13 to 3.04 against the true 5.73, and so were 14 intervals, which all ended below 2.81. With
+     the normal unmoved, but both log densities rounded to F32, 75 means were reliable.
+   - It goes the other way too. With 20,000 days and a new chance of 0.2^0.8, the shape is 0.2, and all
+     100 means were reliable. When the normal's mean also moved by 0.01, all 100 tails were heavy.
+   - README.md says that the verdict can be wrong, and NOTES.md that ties end at 1.5 parts in 10^8. But
+     this isn't chance, since the tail was missed in every simulation.
+
+### Known gaps, for the owner to decide
+Each follows a rule in README.md or NOTES.md, and gave a reliable answer that could hurt a user.
+
+1. **Should a change between two separate simulations pair their draws?** NOTES.md lets the samples have
+   different draws, and nothing warns that their order then matters. I compared two independent sets of
+   10,000 standard normal draws, so the true change was 0. In the order drawn, 189 of 200 intervals held
+   0. With each set sorted, all 200 were still reliable, and only 5 held it.
+2. **Should a `:flat` tail be trusted if it stands far above the next weight?** Take 99,000 draws with the
+   value 0, 990 with 1 and 10 with 2, and a new log density of 0.9 * ln 100 * the value. These counts
+   follow a tail of shape 0.9, whose new mean is 1.71. The tail is `:flat`, and the mean a reliable 0.71.
+   With random draws, 91 of 100 simulations were flat and reliable, and none of those was above 0.87. The
+   draws can't show whether the steps go on.
+3. **Should smoothing give weight to a draw that's all but impossible?** Rule 7 allows it for a few draws,
+   since it goes by their larger weight. Take 10,000 draws, with a new log density of ln(i + 1) below draw
+   298, and -50 - i/10000 from there on. The probability of draws 298 and up is a reliable 4.3e-5, where
+   the raw weights give 2.6e-23. Its interval is doubted. With 297 or 300 in place of 298, it's right.
