@@ -1,5 +1,6 @@
 // A tail whose weights sit in tight steps is judged as it is when each step ties exactly.
-import reweight { Sample }
+import random
+import reweight { Options, Sample }
 import ./helpers { at, rounds_to, weighed }
 
 // Each draw's number of faults, given how often each number occurs.
@@ -25,4 +26,46 @@ test "a nudge doesn't make a light tail of counts heavy" {
   sample = with_nudge(faults, 0.2, each(0.0, 1e-8, 1e-6, 1e-4))
   expect sample.tail is :pareto(shape) and shape.is_near(0.2, 0.05)
   expect rounds_to(sample.mean(x => at(faults, x)).trusted(), "0.38")
+}
+
+// Ways for the log densities in a step to differ, by up to about `width`.
+type Blur = uniform | normal | few_values | per_fault | single_precision
+
+fn Blur.offset(self, faults: F64, width: F64, edit rng: random.Rng) -> F64 {
+  match self {
+    :uniform => width * rng.float()
+    :normal => width * rng.normal() / 10.0
+    :few_values => min(width, 0.004) * F64(rng.below(3)) / 2.0
+    :per_fault => width * rng.float() * faults / 20.0
+    :single_precision => {
+      log = -10.0 * rng.float()
+      F64(F32(log)) - log
+    }
+  }
+}
+
+test "any tight steps that lie far apart are judged as exact ones are" (seed: Int) {
+  var rng = random.new(seed)
+  blur = each(Blur.all)
+  rarity = 2.0 + 18.0 * rng.float()
+  gap = 0.02 * 150.0.pow(rng.float())
+  width = min(gap / 5.0, 0.1) * 1e-6.pow(rng.float().powi(3))
+
+  // With a low cap, the top step holds much of the tail, or all of it.
+  cap = F64(1 + rng.below(12))
+  faults = List.filled_by(3000, _ => min((-(1.0 - rng.float()).ln() / rarity.ln()).floor(), cap))
+  options = Options { efficiency: 0.3 + 0.7 * rng.float() }
+  exact = weighed(faults.map(count => gap * count), options)
+  blurred = weighed(faults.map(count => gap * count + blur.offset(count, width, edit rng)), options)
+
+  if exact.tail is :pareto(shape) {
+    expect blurred.tail is :pareto(blurred_shape) and blurred_shape.is_near(shape, 0.05)
+  } else {
+    expect blurred.tail == exact.tail
+  }
+
+  // A shape or a size that's close to its limit may fall on either side.
+  if exact.tail is :pareto(shape) and shape.is_near(exact.threshold, 0.05) { return }
+  if exact.doubt is some(:heavy_tail(_, _) | :unknown_tail) { expect blurred.doubt is not none }
+  if exact.doubt is none and exact.effective_size > 500.0 { expect blurred.doubt is none }
 }
