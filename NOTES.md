@@ -43,7 +43,8 @@
 - The default threshold is min(0.7, 1 - 1/log10(n)), for n draws that have weight.
 - The tail is the largest min(n/5, 3 sqrt(n/efficiency)) weights, rounded up, of the n draws that have
   weight, less any that tie with the next one down. With fewer than five it isn't fitted.
-- Weights within 1.5 parts in 10^8 count as tied. Tied weights in the tail get one smoothed weight.
+- Weights within 1.5 parts in 10^8 count as tied, and so do those in one of README.md's tight steps.
+  Tied weights in the tail get one smoothed weight, so a blurred step loses its blur if it's smoothed.
   For the fit they're spread along a power of their rank, so with ties the shape differs from the
   published method's, and a few steep steps can count as a heavy tail, even if it's bounded. The
   weight that spreading adds or removes doesn't stay in the smoothed weights.

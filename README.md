@@ -75,6 +75,20 @@ by itself.
 | `:inconsistent_run` | Several runs' old densities don't fit their draws, as when a constant is missing. A small error isn't seen, nor even a large one between runs that barely overlap, such as normal distributions five deviations apart. |
 | `:inflated_size` | The effective sample size is more than 4 times what it was before smoothing, which took much of the weight from a few draws. The doubt has the size after and then the size before, both allowing for `efficiency`. No option turns it off. |
 
+Counts put the weights in steps, which a second input or single precision can blur. If the steps are
+tight and far apart, each counts as tied at its mean, so the shape and the verdict are about what exact
+steps give. That takes all of these, of the steps that hold the tail and the next weight down:
+- In each step, the least weight is within 20% of the largest.
+- Every gap beside a step is over 0.5%, and over three times as wide as the widest step, in logs.
+- Some step has ten or more weights that don't all tie exactly.
+
+The tightest steps that have such gaps are the ones that count, so exact steps aren't merged unless two
+are within 0.5%. Steps that are wider or closer than this are fitted as they are, and **a heavy tail of
+them can still be called reliable,** or a light one heavy. That's so if a normal input's mean moves by
+more than about 0.03 deviations, or by less if the steps are close. A lone step, with no other weights,
+is fitted as it is too. And a smooth tail whose weights all but tie can pass for a step if one or two
+stand well clear of it, which gives `:unknown_tail`.
+
 Both constructors take `Options`, with `threshold`, `min_effective_size`, and the `efficiency` of a
 Markov chain's correlated draws. That's its effective sample size divided by its length. Above 1 it
 counts as 1, and above 10 it's invalid.
@@ -174,7 +188,7 @@ Each rule holds from one run or several. They all share three limits:
 | `weights` are the smoothed ones if the tail is heavy, or passes the check for a poor fit. Otherwise they're the raw ones, scaled. | That check, and so how far smoothing can move an answer. |
 | A mean or a percentile is worked out from `weights`, and a percentile is the value of a draw that has weight. They fail exactly when such a draw's value is NaN, or for a mean, infinite. | |
 | A mean with a condition is worked out from the `weights` of the draws that count. It lies between the least and the greatest of their values, and no other draw's value changes it. It fails exactly when no draw counts, or one that does is NaN or infinite, and names the first. | That the quantity isn't called for other draws. |
-| The tail's shape is the one that was fitted to the largest raw weights. The tail is only `:too_short` if under five of its weights stand out from those below it, and only `:flat` if the five largest tie, along with any others that stand out. | The tail's length, how ties are treated in the fit, and the fit itself. |
+| The tail's shape is the one that was fitted to the largest raw weights. The tail is only `:too_short` if under five of its weights stand out from those below it, and only `:flat` if the five largest tie, along with any others that stand out. Weights that are over 20% apart never tie. | The tail's length, finding its steps, how ties are treated in the fit, and the fit itself. |
 | A sample's verdict is the first row of its table that applies, by the caller's options, or reliable if none does. A doubt has the numbers that it was judged by. An efficiency above 1 adds nothing. | Whether a run is inconsistent. The default threshold is only proved to be at most 0.7. |
 | No mean, percentile or resample is reliable if the tail's shape is above the threshold, or if smoothing multiplied the whole sample's effective size by more than 4. | |
 | The verdict of an interval, or of a mean with a condition, is the first row of its table that applies. So neither is reliable if a sample behind it is doubted, or its own effective size is 0 or under the minimum. | |

@@ -1,4 +1,5 @@
 // Pareto smoothing, which replaces the largest weights with what a curve fitted to them expects.
+import math
 import ./pareto { Pareto }
 
 part proofs/smoothing
@@ -14,14 +15,25 @@ pub type Tail =
 
 pub data Smoothed { weights: List<F64>, tail: Tail }
 
-// Weights that are equal apart from rounding, of which `weight` is the largest.
+// Weights that count as tied. `weight` is the largest, unless the level has been `centered`.
 data Level { weight: F64, count: Int }
 
 const shortest_tail = 5
 
 // Weights within this fraction of each other count as equal. Subtracting two log densities leaves
 // rounding noise, and a curve that's fitted to noise can have any shape.
-const tie_tolerance = 1.5e-8
+const rounding_tolerance = 1.5e-8
+
+// Counts put weights in steps, which a second input or single precision can blur. A curve that's
+// fitted to the blur can have any shape too. These are the tolerances that steps are looked for at.
+// Each is under `step_separation` times the last, so steps can't fall between two of them.
+const step_tolerances: List<F64> = [0.005, 0.01, 0.02, 0.05, 0.1, 0.2]
+
+// Every gap beside a step is over this many times as wide as the widest step.
+const step_separation = 3.0
+
+// It takes this many weights in one step to show a blur, since fewer can be close by chance.
+const least_blurred_step = 10
 
 // How many standard errors smoothing may move an answer by. A tail that does follow a Pareto curve,
 // with a shape up to 0.7, hardly ever needs more.
@@ -46,17 +58,19 @@ spec fn are_descending(levels: [Level]) -> Bool {
   }
 }
 
-spec fn is_tied(weight: F64, larger: F64) -> Bool { weight >= larger * (1.0 - 1.5e-8) }
+spec fn is_tied(weight: F64, larger: F64, tolerance: F64) -> Bool {
+  weight >= larger * (1.0 - tolerance)
+}
 
 // The levels divide up the largest weights, each with all of the rest that tie with its first.
-spec fn are_levels_of(levels: [Level], ascending: [F64]) -> Bool {
+spec fn are_levels_of(levels: [Level], ascending: [F64], tolerance: F64) -> Bool {
   every i in 0..levels.size {
     end = ascending.size - levels[..i].sum(level => level.count)
     start = end - levels[i].count
     0 <= start < end <= ascending.size
       and levels[i].weight == ascending[end - 1]
-      and is_tied(ascending[start], levels[i].weight)
-      and (start == 0 or not is_tied(ascending[start - 1], levels[i].weight))
+      and is_tied(ascending[start], levels[i].weight, tolerance)
+      and (start == 0 or not is_tied(ascending[start - 1], levels[i].weight, tolerance))
   }
 }
 
@@ -67,13 +81,17 @@ spec fn describes(tail: Tail, ascending: [F64], size: Int) -> Bool {
   largest = ascending[ascending.size - 1]
   fifth = ascending[ascending.size - 5]
   cutoff = ascending[ascending.size - size - 1]
+  tolerance = tie_tolerance(ascending, size + 1)
   match tail {
-    :too_short => is_tied(cutoff, fifth) and not is_tied(cutoff, largest)
-    :flat => is_tied(fifth, largest) and every i in ascending.size - size..ascending.size {
-      is_tied(ascending[i], largest) or is_tied(cutoff, ascending[i])
-    }
-    :pareto(shape) => not is_tied(cutoff, largest)
-      and shape == fitted_shape(spread_ties(top_levels(ascending, size + 1)))
+    :too_short => is_tied(cutoff, fifth, tolerance) and not is_tied(cutoff, largest, tolerance)
+    :flat => is_tied(fifth, largest, tolerance)
+      and every i in ascending.size - size..ascending.size {
+        is_tied(ascending[i], largest, tolerance) or is_tied(cutoff, ascending[i], tolerance)
+      }
+    :pareto(shape) => not is_tied(cutoff, largest, tolerance)
+      and shape == fitted_shape(
+        spread_ties(centered(top_levels(ascending, size + 1, tolerance), ascending))
+      )
   }
 }
 
@@ -100,18 +118,20 @@ pub fn smooth(raw: [F64], efficiency: F64) -> Smoothed {
   if wanted < shortest_tail { return Smoothed { weights: raw, tail: :too_short } }
 
   // The last level is the cutoff, and those before it are the tail.
-  levels = top_levels(ascending, wanted + 1)
+  tolerance = tie_tolerance(ascending, wanted + 1)
+  levels = top_levels(ascending, wanted + 1, tolerance)
   size = levels[..levels.size - 1].sum(level => level.count)
-  proof ends_of_levels(levels, ascending, wanted)
+  proof ends_of_levels(levels, ascending, wanted, tolerance)
   if 0 < size < shortest_tail { return Smoothed { weights: raw, tail: :too_short } }
   if levels.size <= 2 { return Smoothed { weights: raw, tail: :flat } }
 
-  spread = spread_ties(levels)
+  centers = centered(levels, ascending)
+  spread = spread_ties(centers)
   cutoff = spread[0]
   curve = pareto.fit(spread[1..].map(weight => weight - cutoff))
     else return Smoothed { weights: raw, tail: :pareto(F64.infinity()) }
 
-  expected = expected_weights(levels, spread, curve)
+  expected = expected_weights(centers, spread, curve)
   Smoothed { weights: replace_tail(raw, levels, expected), tail: :pareto(curve.shape) }
 }
 
@@ -143,21 +163,71 @@ fn tail_size(draws: Size, efficiency: F64) -> Int {
   size.ceil().to_int() else panic("an efficiency is positive")
 }
 
-// Returns the fewest levels, from the largest down, that hold `count` of the weights.
-fn top_levels(ascending: [F64], count: Int) -> List<Level> {
+// Returns the fraction by which a weight may fall short of another and still tie with it. That only
+// allows for rounding, unless the `count` largest weights sit in blurred steps.
+fn tie_tolerance(ascending: [F64], count: Int) -> F64 {
   proved require every weight in ascending { 0.0 < weight <= 1.0 }
   proved require ascending.sorted((a, b) => a < b)
-  claim are_descending(result) and are_levels_of(result, ascending)
+  claim 1.5e-8 <= result <= 0.2
+
+  // The tightest steps decide, so that exact ones are never merged into wider ones.
+  for tolerance in step_tolerances {
+    steps = members(top_levels(ascending, count, tolerance), ascending)
+    if not are_far_apart(steps, ascending) { continue }
+    is_blurred = steps.any(step => step.size >= least_blurred_step and not is_exact(step))
+    return if is_blurred { tolerance } else { rounding_tolerance }
+  }
+
+  rounding_tolerance
+}
+
+// Returns each level's weights, in ascending order.
+fn members(levels: [Level], ascending: [F64]) -> List<[F64]> {
+  var end = ascending.size
+  levels.map(level => {
+    end -= level.count
+    ascending[end..end + level.count]
+  })
+}
+
+// The gap below the last step counts too, or any dense run of weights could pass for one.
+fn are_far_apart(steps: [[F64]], ascending: [F64]) -> Bool {
+  var widest = 0.0, gaps = List<F64>(), start = ascending.size
+  for step in steps {
+    start -= step.size
+    widest = max(widest, (step[step.size - 1] / step[0]).ln())
+    if start > 0 { gaps.push((step[0] / ascending[start - 1]).ln()) }
+  }
+
+  not gaps.is_empty() and gaps.all(gap => gap > step_separation * widest)
+}
+
+fn is_exact(step: [F64]) -> Bool { step[0] >= step[step.size - 1] * (1.0 - rounding_tolerance) }
+
+// Gives each blurred level its mean weight, since its largest would add weight to the tail.
+fn centered(levels: [Level], ascending: [F64]) -> List<Level> {
+  members(levels, ascending).map(step => Level {
+    weight: if is_exact(step) { step[step.size - 1] } else { math.sum(step) / F64(step.size) },
+    count: step.size,
+  })
+}
+
+// Returns the fewest levels, from the largest down, that hold `count` of the weights.
+fn top_levels(ascending: [F64], count: Int, tolerance: F64) -> List<Level> {
+  proved require every weight in ascending { 0.0 < weight <= 1.0 }
+  proved require ascending.sorted((a, b) => a < b)
+  proved require 0.0 <= tolerance <= 1.0
+  claim are_descending(result) and are_levels_of(result, ascending, tolerance)
   claim count <= result.sum(level => level.count) <= ascending.size
   claim result.size == 0 or result[..result.size - 1].sum(level => level.count) < count
 
   var levels = List<Level>(), end = ascending.size
   while ascending.size - end < count {
     invariant end == ascending.size - levels.sum(level => level.count)
-    invariant are_levels_of(levels, ascending)
+    invariant are_levels_of(levels, ascending, tolerance)
 
     weight = ascending[end - 1]
-    start = ascending[..end - 1].partition_point(each => each < weight * (1.0 - tie_tolerance))
+    start = ascending[..end - 1].partition_point(each => each < weight * (1.0 - tolerance))
     levels.push(Level { weight, count: end - start })
     end = start
   }

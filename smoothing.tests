@@ -212,3 +212,71 @@ test "a tail that does follow a Pareto curve is within noise of it" {
     expect is_within_noise(raw, smooth(raw, 1.0).weights, 1.0)
   }
 }
+
+// Groups of weights, each with its count and the logs of its least and its largest, evenly spaced.
+fn in_steps(steps: [(Size, F64, F64)]) -> List<F64> {
+  relative(steps.flat_map(((count, low, high)) => {
+    List.filled_by(count, i => (low + (high - low) * F64(i) / F64(max(count - 1, 1))).exp())
+  }))
+}
+
+fn has_blurred_steps(raw: [F64]) -> Bool {
+  tie_tolerance(positive_ascending(raw), tail_size(raw.size, 1.0) + 1) > rounding_tolerance
+}
+
+test "steps may be 20% wide, if every gap is over three times the widest and over 0.5%" {
+  for (width, gap, is_found) in [
+    (-(0.801.ln()), 5.0, true),
+    (-(0.799.ln()), 5.0, false),
+    (1e-6, 0.0051, true),
+    (1e-6, 0.0049, false),
+  ] {
+    expect has_blurred_steps(in_steps([(900, -width, 0.0), (50, gap, gap)])) == is_found
+  }
+
+  width = each(0.002, 0.0051, 0.0101, 0.021, 0.052, 0.106, 0.22)
+  for ratio in [2.99, 3.01] {
+    gap = ratio * width
+    expect has_blurred_steps(in_steps([(900, -width, 0.0), (50, gap, gap)])) == (ratio > 3.0)
+    expect has_blurred_steps(in_steps([(900, -gap, -gap), (200, 0.0, width)])) == (ratio > 3.0)
+  }
+}
+
+test "it takes ten weights that don't tie exactly to show a blur" {
+  count = each(9, 10)
+  expect has_blurred_steps(in_steps([(900, 0.0, 0.0), (count, 1.0, 1.001)])) == (count == 10)
+}
+
+test "exact steps are never merged, however uneven, if they're over 0.5% apart" (
+  steps: List<(u8, u8)>,
+) {
+  var raw = List.filled(300, 1.0), weight = 1.0
+  for (count, gap) in steps.first_items(12) {
+    weight *= (0.0051 * (F64(gap) / 32.0).exp()).exp()
+    raw.grow_by(1 + Int(count), weight)
+  }
+
+  expect not has_blurred_steps(relative(raw))
+}
+
+test "a smooth tail has no steps, however little its weights differ" {
+  count = each(100, 2000)
+  scale = each(1e-6, 0.001, 0.03, 1.0)
+  for seed in 0..50 {
+    var rng = random.new(seed)
+    expect not has_blurred_steps(relative(List.filled_by(count, _ => (scale * rng.normal()).exp())))
+    expect not has_blurred_steps(pareto_weights(count, scale, seed))
+  }
+}
+
+test "a blurred step gets one smoothed weight, which is what it gets if it ties at its mean" {
+  counts = [2000, 100, 20, 4]
+  exact = in_steps(List.filled_by(4, i => (Size(counts[i]), F64(i), F64(i))))
+  blurred = in_steps(List.filled_by(4, i => (Size(counts[i]), F64(i) - 0.05, F64(i) + 0.05)))
+  (expected, smoothed) = (smooth(exact, 1.0).weights, smooth(blurred, 1.0).weights)
+  expect smoothed[..2000] == blurred[..2000]
+  expect smoothed[2000..2100].all(weight => weight == smoothed[2000])
+  for i in [2000, 2100] {
+    expect (smoothed[i] / expected[i]).is_near((-0.05).exp(), 0.002)
+  }
+}
