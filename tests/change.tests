@@ -1,7 +1,7 @@
-import reweight { ChangeError, InvalidValue, Options, Sample }
+import reweight { ChangeError, InvalidValue, Options, Sample, impossible }
 import ./helpers {
-  is_thin, is_unsteady, nudged, pareto_tailed, parity, rounds_to, two_runs, unchanged, weighed,
-  without_first_hundred,
+  indicator, is_thin, is_unsteady, nudged, pareto_tailed, parity, rounds_to, two_runs, unchanged,
+  weighed, without_first_hundred,
 }
 
 test "a change is far more precise than either mean, since their noise cancels" {
@@ -134,4 +134,48 @@ test "a change that's too large for a float is infinite, and inside its interval
   chain = equally_weighted(values, Options { efficiency: 1e-300 })
   vague = chain.change_from(baseline, x => x).regardless()
   expect vague.low == -F64.infinity() and vague.high == F64.infinity()
+}
+
+fn with_first(count: Size, log_new: F64, options: Options = Options {}) -> Sample<F64> {
+  weighed(List.filled(count, log_new) + List.filled(10_000 - count, 0.0), options)
+}
+
+fn failure(draw: F64) -> F64 { indicator(draw >= 9900.0) }
+
+test "ruling out seven draws that didn't fail isn't a reliable rise in failures" {
+  (sample, baseline) = (with_first(7, impossible), unchanged(10_000))
+  change = sample.change_from(baseline, failure)
+  expect rounds_to(change.regardless().value * 1e6, "7.0049")
+  expect is_thin(change.doubt(), "27.98", 100.0)
+  expect rounds_to(change.regardless().effective_size, "27.98")
+  expect baseline.change_from(sample, failure).doubt() == change.doubt()
+  expect is_thin(with_first(7, 10.0.ln()).change_from(baseline, failure).doubt(), "27.98", 100.0)
+}
+
+test "by default a change takes more than 25 draws that differ, at the lower efficiency" {
+  baseline = unchanged(10_000)
+  expect is_thin(with_first(25, impossible).change_from(baseline, failure).doubt(), "99.75", 100.0)
+  enough = with_first(26, impossible)
+  expect rounds_to(enough.change_from(baseline, failure).trusted().effective_size, "103.73")
+
+  chain = Options { efficiency: 0.5 }
+  for change in [
+    with_first(26, impossible, chain).change_from(baseline, failure),
+    enough.change_from(unchanged(10_000, chain), failure),
+  ] {
+    expect is_thin(change.doubt(), "51.86", 100.0)
+  }
+}
+
+test "ruling out one draw is thin, even if its value is near the mean" {
+  sample = weighed(List.filled_by(1001, i => if i == 510 { impossible } else { 0.0 }))
+  change = sample.change_from(unchanged(1001), x => x)
+  expect change.regardless().value.is_near(-0.01, 1e-12) and is_thin(change.doubt(), "3.996", 100.0)
+}
+
+test "a change between samples whose values differ doesn't go by how their weights differ" {
+  sample = weighed(List.filled(7, impossible) + List.filled(993, 0.0))
+  change =
+    sample.change_from(equally_weighted(List.filled_by(1000, i => F64(2 * i))), x => x).trusted()
+  expect change.value.is_near(-496.0, 1e-9) and rounds_to(change.effective_size, "725.29")
 }
