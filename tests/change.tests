@@ -1,7 +1,8 @@
+import random
 import reweight { ChangeError, InvalidValue, Options, Sample, impossible }
 import ./helpers {
-  indicator, is_thin, is_unsteady, nudged, pareto_tailed, parity, rounds_to, two_runs, unchanged,
-  weighed, without_first_hundred,
+  at, indicator, is_thin, is_unsteady, nudged, pareto_tailed, parity, rounds_to, two_runs,
+  unchanged, weighed, without_first_hundred,
 }
 
 test "a change is far more precise than either mean, since their noise cancels" {
@@ -178,4 +179,39 @@ test "a change between samples whose values differ doesn't go by how their weigh
   change =
     sample.change_from(equally_weighted(List.filled_by(1000, i => F64(2 * i))), x => x).trusted()
   expect change.value.is_near(-496.0, 1e-9) and rounds_to(change.effective_size, "725.29")
+}
+
+// How one draw's new log density in the sample differs from the baseline's.
+type Difference = ruled_out | ruled_in | slight | large | barely_there
+
+fn Difference.log_densities(self, log: F64, edit rng: random.Rng) -> (F64, F64) {
+  match self {
+    :ruled_out => (impossible, log)
+    :ruled_in => (log, impossible)
+    :slight => (log + 1e-6 * rng.normal(), log)
+    :large => (log + rng.normal(), log)
+    // Its share of the weight is about as large as the rounding of the total.
+    :barely_there => (impossible, -28.0 - 6.0 * rng.float())
+  }
+}
+
+test "no change is reliable if the samples differ only in how likely 24 draws or fewer are" (
+  seed: Int,
+) {
+  var rng = random.new(seed)
+  difference = each(Difference.all)
+  spread = each(0.0, 0.3)
+  var after = List.filled_by(2000, _ => spread * rng.normal())
+  var before = copy after
+  values = List.filled_by(2000, _ => indicator(rng.below(10) == 0) + spread * rng.normal())
+  for draw in 0..1 + rng.below(24) {
+    logs = difference.log_densities(before[draw], edit rng)
+    after[draw] = logs.0
+    before[draw] = logs.1
+  }
+
+  // Their efficiencies differ, so smoothing does too, on more draws than those.
+  baseline = weighed(before, Options { efficiency: each(1.0, 0.9) })
+  change = weighed(after).change_from(baseline, x => at(values, x))
+  expect change is :unreliable(_, _) and change.regardless().effective_size < 100.0
 }
