@@ -29,6 +29,8 @@
     whatever level was asked for. An end counts as inside.
 12. A mean among the draws that meet a condition lies between the least and the greatest value of the
     draws that count, and no other draw's value affects it.
+13. A change between samples that differ only in how likely a handful of draws are is never reliable,
+    unless the caller lowers the minimum.
 
 ## Other rules
 - A log density of NaN or +infinity is refused. So is -infinity under the draw's own run, which
@@ -70,6 +72,9 @@
   is the level's two-sided normal value.
 - For a change, a term is the sample's term less the baseline's at the same position. Each sample's
   values come from its own draws, which needn't be the other's.
+- If those values agree at every draw that has weight in both, a change's own size is the smaller of
+  that of its terms and a second figure. That has the same formula, where a term is the draw's share of
+  the sample's raw weight less its share of the baseline's. The value, error and ends don't depend on it.
 - For a percentile at share p, a term is weight * (1 - p) below it and -weight * p above it. A draw at
   exactly that value is split in the proportion that puts p of the weight below, and each part adds
   its share of its own absolute and squared term. The interval is the percentiles at p - z errors and

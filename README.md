@@ -150,6 +150,10 @@ far more precise than either mean. It goes by the lower of their efficiencies an
 minimum effective sizes. It fails with `:different_lengths`, or with `:in_sample` or `:in_baseline` for
 an unusable value, checked in that order.
 
+If the two samples' values agree at every draw that has weight in both, only their weights differ. The
+change's own effective size is then no more than that of the difference in their raw weights, which is
+at most 4 for each draw that differs. So by default it takes more than 25 such draws.
+
 All three calls take a `level`, in percent, which is 95 by default. Each answer has its `value`, `low`
 and `high`, and its own `effective_size`, which is about how many independent draws it rests on. A mean
 or a change also has its `standard_error`. NOTES.md has the formulas.
@@ -164,11 +168,14 @@ or a change also has its `standard_error`. NOTES.md has the formulas.
 Intervals have limits:
 - They're too narrow when the weights or the values are very skewed, even if they're reliable.
 - They're too wide for runs that lie far apart.
+- A reliable change can still be far off, or have the wrong sign, if the draws that differ miss a rare
+  outcome. Ruling out 30 stormy days, none of which happened to fail, can give a rise in failures.
 - They aren't widened for what smoothing took away. They're doubted instead, but only once it moves the
   answer out of the 95% interval. So at a lower level, a reliable one can leave out the raw answer.
 - They don't allow for rounding. If two samples' densities differ only by a constant, a change in the
-  mean's last digit can be called reliable, with an interval that leaves out 0. If the samples were
-  smoothed, rounding alone can also give such a change `:moved_by_smoothing`.
+  mean's last digit can be called reliable, with an interval that leaves out 0. So can one where a few
+  draws differ by less than the rounding of all the rest. Rounding alone can also make such a change
+  thin, or if the samples were smoothed, give it `:moved_by_smoothing`.
 
 ## What's proved
 Each rule holds from one run or several. They all share three limits:
@@ -192,16 +199,16 @@ Each rule holds from one run or several. They all share three limits:
 | A sample's verdict is the first row of its table that applies, by the caller's options, or reliable if none does. A doubt has the numbers that it was judged by. An efficiency above 1 adds nothing. | Whether a run is inconsistent. The default threshold is only proved to be at most 0.7. |
 | No mean, percentile or resample is reliable if the tail's shape is above the threshold, or if smoothing multiplied the whole sample's effective size by more than 4. | |
 | The verdict of an interval, or of a mean with a condition, is the first row of its table that applies. So neither is reliable if a sample behind it is doubted, or its own effective size is 0 or under the minimum. | |
+| If two samples' values agree at every draw that has weight in both, a change's own size is at most that of the difference in their raw weights, at the lower efficiency. | Working out that size, and that other changes aren't held to it. |
 | Every interval contains its estimate, which is exactly what `mean` or `percentile` gives, or the difference of the two means. | How wide it is, including the effect of `level` and which efficiency a change uses. |
 | At any level, an interval is never reliable if the answer before smoothing is outside the interval that the same call gives at 95. That answer uses the raw weights of the draws that have weight, and it's what the doubt carries. | |
 | An interval fails exactly when a plain mean or percentile would, or a change's samples differ in length. The error is true of the lengths, or the sample and draw, that it names. The baseline is blamed only if the sample's values are usable. | |
 | Resampling returns exactly the requested number of draws, each an original one that has weight. | How often each is picked. |
 
 It isn't proved that a reliable answer rests on more than a handful of draws. The tests check that a
-handful can't have most of the weight of a reliable sample, or of the draws that count. But a change can
-be reliable, and far off, when the two sets of assumptions differ on only a few draws. And where a
-percent falls exactly between two values, rounding can make a percentile the higher one. REVIEWS.md has
-an example of each.
+handful can't have most of the weight of a reliable sample, or of the draws that count, and can't be all
+that differs in a reliable change. But where a percent falls exactly between two values, rounding can
+make a percentile the higher one. REVIEWS.md has an example.
 
 The tests use known distributions, plain versions of the formulas, generated input and a repeated
 simulation. They don't compare with another implementation.

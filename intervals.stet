@@ -92,6 +92,23 @@ pub fn around(value: F64, terms: Terms, efficiency: F64, level: Confidence) -> M
   MeanInterval { value, standard_error, low, high, effective_size: noise.effective_size }
 }
 
+// About how many independent draws show how two sets of weights differ. Each draw's term is its
+// share of the first set less its share of the second.
+pub fn size_of_difference(first: [F64], second: [F64], efficiency: F64) -> F64 {
+  require first.size == second.size
+  claim result >= 0.0
+
+  // These are the terms times a constant, which doesn't change their size. Rounded shares aren't
+  // subtracted, since that would give a term to every draw even if just a few differ.
+  differences = List.filled_by(first.size, i => first[i] - second[i])
+  imbalance = math.exact_sum(differences) / (math.sum(first) + math.sum(second))
+  parts = List.filled_by(first.size, i => {
+    Part { term: differences[i] - imbalance * (first[i] + second[i]) }
+  })
+
+  measure(parts, efficiency).effective_size
+}
+
 // Returns the ends that an interval has at another level.
 pub fn ends_at(interval: MeanInterval, level: Confidence) -> (F64, F64) {
   ends(interval.value, interval.standard_error, confidence.normal_value(level))

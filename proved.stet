@@ -21,7 +21,7 @@ pub proof fn intervals_ignore_unweighted_values(
   level: Confidence,
 ) {
   require identical(a.weights, b.weights), a.weights.any(weight => weight > 0.0)
-  require identical(a.efficiency, b.efficiency)
+  require identical(a.raw_weights, b.raw_weights), identical(a.efficiency, b.efficiency)
   require every i in 0..a.weights.size { a.weights[i] == 0.0 or identical(a.draws[i], b.draws[i]) }
   claim if mean_interval_of(a, level) returns x and mean_interval_of(b, level) returns y {
     identical(x, y)

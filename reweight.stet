@@ -398,6 +398,14 @@ pub fn Sample.change_from(
     @supports(interval.effective_size) and baseline.supports(interval.effective_size)
   }
 
+  claim if succeeds and @agrees(@draws.map(quantity), baseline, baseline.draws.map(quantity)) {
+    result.regardless().effective_size <= intervals.size_of_difference(
+      @raw_weights,
+      baseline.raw_weights,
+      min(@efficiency, baseline.efficiency),
+    )
+  }
+
   if @draws.size != baseline.draws.size {
     fail :different_lengths(@draws.size, baseline.draws.size)
   }
@@ -409,12 +417,20 @@ pub fn Sample.change_from(
 
   terms = intervals.mean_terms(items).by_position(@weights)
   baseline_terms = intervals.mean_terms(baseline_items).by_position(baseline.weights)
-  interval = intervals.around(
+  efficiency = min(@efficiency, baseline.efficiency)
+  var interval = intervals.around(
     summaries.mean(items) - summaries.mean(baseline_items),
     terms.minus(baseline_terms),
-    min(@efficiency, baseline.efficiency),
+    efficiency,
     level,
   )
+
+  // If only the weights differ, the change rests on the draws where they do. Its terms can hide how
+  // few those are, since scaling the weights to add up to 1 moves all of the rest.
+  if @has_same_values(items, baseline, baseline_items) {
+    size = intervals.size_of_difference(@raw_weights, baseline.raw_weights, efficiency)
+    interval.effective_size = min(interval.effective_size, size)
+  }
 
   raw_change =
     summaries.mean(@unsmoothed(items)) - summaries.mean(baseline.unsmoothed(baseline_items))
@@ -560,6 +576,61 @@ fn Sample.unsmoothed(self, items: [Weighted]) -> List<Weighted> {
   raw_items
 }
 
+// Given the values of each sample's draws that have weight, returns whether they agree at every
+// draw that has weight in both.
+fn Sample.has_same_values(
+  self,
+  items: [Weighted],
+  other: Sample<T>,
+  other_items: [Weighted],
+) -> Bool {
+  proved require @weights.size == other.weights.size
+  claim every values: [F64] {
+    every other_values: [F64] {
+      if @are_items(items, values) and other.are_items(other_items, other_values) {
+        result == @agrees(values, other, other_values)
+      }
+    }
+  }
+
+  var next = 0, other_next = 0
+  for draw, weight in @weights {
+    invariant every values: [F64] {
+      every other_values: [F64] {
+        if @are_items(items, values) and other.are_items(other_items, other_values) {
+          next == weighted(values, @weights[..draw]).size
+            and other_next == weighted(other_values, other.weights[..draw]).size
+            and every i in 0..draw {
+              if @weights[i] > 0.0 and other.weights[i] > 0.0 { values[i] == other_values[i] }
+            }
+        }
+      }
+    }
+
+    prove every values: [F64] {
+      every other_values: [F64] {
+        if @are_items(items, values)
+            and other.are_items(other_items, other_values)
+            and weight > 0.0
+            and other.weights[draw] > 0.0 {
+          identical(items[next].value, values[draw])
+            and identical(other_items[other_next].value, other_values[draw])
+        }
+      }
+    } by {
+      summaries.finds_weighted(values, @weights, draw)
+      summaries.finds_weighted(other_values, other.weights, draw)
+    }
+
+    is_in_both = weight > 0.0 and other.weights[draw] > 0.0
+    if is_in_both and items[next].value != other_items[other_next].value { return false }
+    if weight > 0.0 { next += 1 }
+    if other.weights[draw] > 0.0 { other_next += 1 }
+  }
+
+  true
+}
+
 fn weigh<T: Owned>(
   take draws: List<T>,
   take raw_weights: List<F64>,
@@ -681,6 +752,18 @@ pub spec fn Sample.counted(self, weights: [F64], condition: fn(T) -> Bool) -> [F
 pub spec fn Sample.raw_shares(self) -> [F64] {
   shares = normalized(@raw_weights)
   range_list(0, @weights.size).map(i => if @weights[i] > 0.0 { shares[i] } else { 0.0 })
+}
+
+spec fn Sample.are_items(self, items: [Weighted], values: [F64]) -> Bool {
+  values.size == @weights.size and identical(items, weighted(values, @weights))
+}
+
+// The two samples' values are equal at every draw that has weight in both.
+pub spec fn Sample.agrees(self, values: [F64], other: Sample<T>, other_values: [F64]) -> Bool {
+  values.size == @weights.size == other.weights.size == other_values.size
+    and every i in 0..values.size {
+      if @weights[i] > 0.0 and other.weights[i] > 0.0 { values[i] == other_values[i] }
+    }
 }
 
 pub spec fn Sample.has_finite_values(self, quantity: fn(T) -> F64) -> Bool {

@@ -15,10 +15,18 @@ fn plain_terms(sample: Sample<F64>, values: [F64]) -> List<F64> {
 
 fn is_close(a: F64, b: F64) -> Bool { a.is_near(b, 1e-9 * b.abs() + 1e-12) }
 
-fn has_terms(interval: MeanInterval, terms: [F64], efficiency: F64) -> Bool {
-  squares = math.dot(terms, terms)
-  error = (squares / efficiency).sqrt()
-  size = efficiency * math.sum_of(terms, term => term.abs()).powi(2) / squares
+fn plain_size(terms: [F64], efficiency: F64) -> F64 {
+  efficiency * math.sum_of(terms, term => term.abs()).powi(2) / math.dot(terms, terms)
+}
+
+fn has_terms(
+  interval: MeanInterval,
+  terms: [F64],
+  efficiency: F64,
+  size_limit: F64 = F64.infinity(),
+) -> Bool {
+  error = (math.dot(terms, terms) / efficiency).sqrt()
+  size = min(plain_size(terms, efficiency), size_limit)
   is_close(interval.standard_error, error)
     and is_close(interval.low, interval.value - z_at_95 * error)
     and is_close(interval.high, interval.value + z_at_95 * error)
@@ -44,7 +52,13 @@ test "a mean and a change follow the plain formulas" (seed: Int) {
   baseline_terms = plain_terms(baseline, values)
   differences = List.filled_by(300, i => terms[i] - baseline_terms[i])
   change = sample.change_from(baseline, x => at(values, x)).regardless()
-  expect has_terms(change, differences, min(min(first, second), 1.0))
+  efficiency = min(min(first, second), 1.0)
+  (total, baseline_total) = (math.sum(sample.raw_weights), math.sum(baseline.raw_weights))
+  shifts = List.filled_by(
+    300,
+    i => sample.raw_weights[i] / total - baseline.raw_weights[i] / baseline_total,
+  )
+  expect has_terms(change, differences, efficiency, plain_size(shifts, efficiency))
 }
 
 test "a percentile follows the plain formulas, with or without ties" (seed: Int) {

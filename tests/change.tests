@@ -181,6 +181,17 @@ test "a change between samples whose values differ doesn't go by how their weigh
   expect change.value.is_near(-496.0, 1e-9) and rounds_to(change.effective_size, "725.29")
 }
 
+test "values only have to agree at the draws that have weight in both samples" {
+  // Draw 3 has weight only in the baseline, and draw 9 only in the sample.
+  changed = each(3, 9, 8, 9999)
+  var draws = List.filled_by(10_000, i => F64(i)), log_new = List.filled(10_000, 0.0)
+  draws[changed] += 0.5
+  log_new[9] = impossible
+  baseline = reweight.from_run(draws, List.filled(10_000, 0.0), log_new)
+  change = with_first(7, impossible).change_from(baseline, x => x * 1e-9 + failure(x))
+  expect (change.regardless().effective_size < 30.0) == (changed is 3 | 9)
+}
+
 // How one draw's new log density in the sample differs from the baseline's.
 type Difference = ruled_out | ruled_in | slight | large | barely_there
 
