@@ -1,6 +1,6 @@
 import math
 import random
-import reweight { ConditionError, InvalidValue, Options, impossible }
+import reweight { ConditionError, Doubt, InvalidValue, Options, impossible }
 import ./helpers {
   at, indicator, is_thin, nudged, pareto_tailed, parity, rounds_to, two_runs, unchanged, weighed,
   with_outlier, without_first_hundred,
@@ -165,4 +165,28 @@ test "a reliable mean never has half of the weight that counts on 24 draws" (
   for weights in [sample.raw_weights, sample.weights] {
     expect math.sum(weights[..count].sorted().last_items(24)) < 0.5 * math.sum(weights[..count])
   }
+}
+
+fn is_inflated(doubt: Doubt?, size: Str, raw_size: Str) -> Bool {
+  doubt is some(:inflated_size(after, before))
+    and rounds_to(after, size)
+    and rounds_to(before, raw_size)
+}
+
+test "a mean is doubted if smoothing took away a draw that mattered among those that count" {
+  mean = with_outlier(6.05).mean_where(x => x >= 15_000.0, x => indicator(x == 20_000.0))
+  expect rounds_to(mean.regardless(), "0.000259") and is_inflated(mean.doubt(), "4974.7", "741.8")
+
+  overall = with_outlier(6.05).mean_where(_ => true, x => indicator(x == 20_000.0))
+  expect rounds_to(overall.trusted(), "0.0000906")
+  milder = with_outlier(5.0).mean_where(x => x >= 15_000.0, x => indicator(x == 20_000.0))
+  expect rounds_to(milder.trusted(), "0.000256")
+}
+
+test "a million draws that don't count can't hide that smoothing took away two that do" {
+  log_new = List.filled_by(20_000, i => F64(i) / 20_000.0) + [7.5, 7.6]
+  sample = weighed(log_new + List.filled_by(1_000_000, i => F64(i) / 1e6))
+  expect sample.doubt is none
+  mean = sample.mean_where(x => x < 20_002.0, x => indicator(x >= 20_000.0))
+  expect rounds_to(mean.regardless(), "0.000161") and is_inflated(mean.doubt(), "18486.2", "198.9")
 }
