@@ -246,6 +246,8 @@ pub fn Sample.mean_where(self, condition: fn(T) -> Bool, quantity: fn(T) -> F64)
     }
   }
 
+  claim if succeeds and @is_inflated_among(condition) { result is :unreliable(_, _) }
+
   weights = List.filled_by(@draws.size, i => {
     if @weights[i] > 0.0 and condition(@draws[i]) { @weights[i] } else { 0.0 }
   })
@@ -746,6 +748,12 @@ pub spec fn Sample.counts(self, draw: Int, condition: fn(T) -> Bool) -> Bool {
 // These weights, with 0 for each draw that doesn't count.
 pub spec fn Sample.counted(self, weights: [F64], condition: fn(T) -> Bool) -> [F64] {
   range_list(0, weights.size).map(i => if @counts(i, condition) { weights[i] } else { 0.0 })
+}
+
+// Smoothing multiplied the effective size of the draws that count by more than 4.
+pub spec fn Sample.is_inflated_among(self, condition: fn(T) -> Bool) -> Bool {
+  size = @efficiency * effective_count(@counted(@weights, condition))
+  size > 4.0 * (@efficiency * effective_count(@counted(@raw_weights, condition)))
 }
 
 // Each draw's share of the weight before smoothing, or 0 if it has no weight after it.
