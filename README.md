@@ -115,8 +115,9 @@ with `:invalid_value` for the first that's NaN or infinite, by its position in t
 | The sample's doubt | It has one. |
 | `:thin_answer` | The effective size of the draws that count is under `min_effective_size`. By default it takes at least 100 of them. |
 | `:dominant_draws` | It was under that before smoothing. |
+| `:inflated_size` | It's more than 4 times what it was before smoothing. The doubt has both sizes of the draws that count, allowing for `efficiency`. |
 
-The tail and the factor of 4 are only judged for the whole sample.
+The tail is only judged for the whole sample.
 
 ## Error bars
 To see what the new assumptions changed, make a baseline from the same draws, with the old densities

@@ -241,6 +241,8 @@ pub fn Sample.mean_where(self, condition: fn(T) -> Bool, quantity: fn(T) -> F64)
       result.doubt() == :thin_answer(size, @min_effective_size)
     } else if raw_size < @min_effective_size {
       result.doubt() == :dominant_draws(raw_size, @min_effective_size)
+    } else if size > 4.0 * raw_size {
+      result.doubt() == :inflated_size(size, raw_size)
     } else {
       result is :reliable(_)
     }
@@ -502,13 +504,16 @@ fn Sample.interval_doubt(
     else verdict.judge_move(raw_answer, ends.0, ends.1)
 }
 
-// A condition can leave a handful of draws, however many the sample has. So those that have these
-// weights need the minimum size too, both after smoothing and before it.
+// The draws that a condition leaves out can hide what's wrong with the rest, however sound the
+// sample is. So those that have these weights are judged by themselves too.
 fn Sample.part_doubt(self, weights: [F64]) -> Doubt? {
   raw_weights =
     List.filled_by(weights.size, i => if weights[i] > 0.0 { @raw_weights[i] } else { 0.0 })
-  verdict.judge_thinness(@efficiency * effective_count(weights), @min_effective_size)
-    else verdict.judge_unsmoothed(@efficiency * effective_count(raw_weights), @min_effective_size)
+  size = @efficiency * effective_count(weights)
+  raw_size = @efficiency * effective_count(raw_weights)
+  verdict.judge_thinness(size, @min_effective_size)
+    else verdict.judge_unsmoothed(raw_size, @min_effective_size)
+    else verdict.judge_inflation(size, raw_size)
 }
 
 // `weights` are the sample's, or else have 0 for some more of its draws.

@@ -23,7 +23,8 @@ pub type Doubt =
   | dominant_draws(F64, F64)
   // This run's draws don't fit the old log densities. Some run's may lack a normalizing constant.
   | inconsistent_run(Int)
-  // The effective sample size, and then what it was before smoothing, which is far less.
+  // The effective size of the sample or of the draws that count, and then what it was before
+  // smoothing, which is far less.
   | inflated_size(F64, F64)
   // The tail's shape, which is too heavy for an interval.
   | unsteady_error(F64)

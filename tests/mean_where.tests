@@ -183,6 +183,16 @@ test "a mean is doubted if smoothing took away a draw that mattered among those 
   expect rounds_to(milder.trusted(), "0.000256")
 }
 
+test "both sizes of the draws that count allow for a chain's efficiency, at any minimum" {
+  sample = with_outlier(6.0, Options { efficiency: 0.5, min_effective_size: each(100.0, 0.0) })
+  sizes = [sample.weights[15_000..], sample.raw_weights[15_000..]].map(weights => {
+    0.5 * math.sum(weights).powi(2) / math.dot(weights, weights)
+  })
+
+  doubt = sample.mean_where(x => x >= 15_000.0, x => x).doubt()
+  expect is_inflated(doubt, sizes[0].to_fixed(3), sizes[1].to_fixed(3))
+}
+
 test "a million draws that don't count can't hide that smoothing took away two that do" {
   log_new = List.filled_by(20_000, i => F64(i) / 20_000.0) + [7.5, 7.6]
   sample = weighed(log_new + List.filled_by(1_000_000, i => F64(i) / 1e6))
