@@ -1,6 +1,6 @@
 import math
 import random
-import reweight { ConditionError, Doubt, InvalidValue, Options, impossible }
+import reweight { ConditionError, Doubt, InvalidValue, Options, Sample, impossible }
 import ./helpers {
   at, indicator, is_thin, nudged, pareto_tailed, parity, rounds_to, two_runs, unchanged, weighed,
   with_outlier, without_first_hundred,
@@ -199,4 +199,24 @@ test "a million draws that don't count can't hide that smoothing took away two t
   expect sample.doubt is none
   mean = sample.mean_where(x => x < 20_002.0, x => indicator(x >= 20_000.0))
   expect rounds_to(mean.regardless(), "0.000161") and is_inflated(mean.doubt(), "18486.2", "198.9")
+}
+
+// 20,000 light draws whose weights have a tail of this shape, and then 20,000 equal ones.
+fn with_hidden_tail(shape: F64, options: Options = Options {}) -> Sample<F64> {
+  light = List.filled_by(20_000, i => -shape * ((F64(i) + 0.5) / 20_000.0).ln() - 10.0)
+  weighed(light + List.filled(20_000, 0.0), options)
+}
+
+test "a mean is doubted if the draws that count have a heavy tail, though the sample hasn't" {
+  sample = with_hidden_tail(0.8)
+  expect sample.doubt is none
+  mean = sample.mean_where(x => x < 20_000.0, x => x)
+  expect rounds_to(mean.regardless(), "3665.52")
+  expect mean.doubt() is some(:heavy_tail(shape, threshold))
+    and rounds_to(shape, "0.79")
+    and threshold == 0.7
+
+  lenient = with_hidden_tail(0.8, Options { threshold: 0.85 })
+  expect lenient.mean_where(x => x < 20_000.0, x => x) == :reliable(mean.regardless())
+  expect rounds_to(with_hidden_tail(0.4).mean_where(x => x < 20_000.0, x => x).trusted(), "7503.79")
 }
