@@ -220,3 +220,32 @@ test "a mean is doubted if the draws that count have a heavy tail, though the sa
   expect lenient.mean_where(x => x < 20_000.0, x => x) == :reliable(mean.regardless())
   expect rounds_to(with_hidden_tail(0.4).mean_where(x => x < 20_000.0, x => x).trusted(), "7503.79")
 }
+
+test "the draws that count have a heavy tail exactly if they do as a sample by themselves" (
+  seed: Int,
+) {
+  var rng = random.new(seed)
+  shape = 1.2 * rng.float()
+  own = List.filled_by(Size(1 + rng.below(600)), _ => -shape * (1.0 - rng.float()).ln())
+
+  // They may be counts, with or without a blur, and far lighter than the other draws.
+  (is_stepped, blur) = each((false, 0.0), (true, 0.0), (true, 1e-4))
+  logs = own.map(log => (if is_stepped { log.floor() } else { log }) + blur * rng.float())
+  top = logs.max() else panic("there are draws")
+  drop = top + each(1.0, 690.0)
+  options = Options {
+    efficiency: 0.2 + rng.float(),
+    threshold: each(none, some(0.4)),
+    min_effective_size: 0.0,
+  }
+
+  sample = weighed(logs.map(log => log - drop) + List.filled(2500, 0.0), options)
+  doubt = sample.mean_where(x => x < F64(logs.size), x => x).doubt()
+  if weighed(logs, options).tail is :pareto(alone) and alone > sample.threshold {
+    expect doubt is some(:heavy_tail(reported, threshold))
+      and reported.is_near(alone, 1e-6)
+      and threshold == sample.threshold
+  } else {
+    expect doubt is none
+  }
+}
