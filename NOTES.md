@@ -31,8 +31,8 @@
     draws that count, and no other draw's value affects it.
 13. A change between samples that differ only in how likely a handful of draws are is never reliable,
     unless the caller lowers the minimum.
-14. A mean with a condition is never reliable if smoothing multiplied the effective size of the draws
-    that count by more than 4.
+14. A mean with a condition is never reliable if the draws that count have a heavy tail, or smoothing
+    multiplied their effective size by more than 4.
 
 ## Other rules
 - A log density of NaN or +infinity is refused. So is -infinity under the draw's own run, which

@@ -107,7 +107,7 @@ For the mean wait on busy days alone, write
 `sample.mean_where(day => day.patients >= 40, day => day.longest_wait_minutes)`.
 
 A draw counts if it has weight and meets the condition. Those draws keep their `weights`, and nothing
-is fitted or smoothed again. The quantity is only called for them. It fails with `:no_draw_counts`, or
+is smoothed again. The quantity is only called for them. It fails with `:no_draw_counts`, or
 with `:invalid_value` for the first that's NaN or infinite, by its position in the whole sample.
 
 | A mean with a condition is unreliable with | When |
@@ -115,9 +115,8 @@ with `:invalid_value` for the first that's NaN or infinite, by its position in t
 | The sample's doubt | It has one. |
 | `:thin_answer` | The effective size of the draws that count is under `min_effective_size`. By default it takes at least 100 of them. |
 | `:dominant_draws` | It was under that before smoothing. |
-| `:inflated_size` | It's more than 4 times what it was before smoothing. The doubt has both sizes of the draws that count, allowing for `efficiency`. |
-
-The tail is only judged for the whole sample.
+| `:heavy_tail` | As a sample by themselves, with the same `efficiency`, they'd have a tail whose shape is above the whole sample's threshold. One that's flat or too short adds no doubt. |
+| `:inflated_size` | Their effective size is more than 4 times what it was before smoothing. The doubt has those two sizes, allowing for `efficiency`. |
 
 ## Error bars
 To see what the new assumptions changed, make a baseline from the same draws, with the old densities
@@ -199,6 +198,7 @@ Each rule holds from one run or several. They all share three limits:
 | The tail's shape is the one that was fitted to the largest raw weights. The tail is only `:too_short` if under five of its weights stand out from those below it, and only `:flat` if the five largest tie, along with any others that stand out. Weights that are over 20% apart never tie. | The tail's length, finding its steps, how ties are treated in the fit, and the fit itself. |
 | A sample's verdict is the first row of its table that applies, by the caller's options, or reliable if none does. A doubt has the numbers that it was judged by. An efficiency above 1 adds nothing. | Whether a run is inconsistent. The default threshold is only proved to be at most 0.7. |
 | No mean, percentile or resample is reliable if the tail's shape is above the threshold, or if smoothing multiplied the whole sample's effective size by more than 4. | |
+| No mean with a condition is reliable if the shape that's fitted to the draws that count is above the threshold, or if smoothing multiplied their effective size by more than 4. | That this shape is the one that they'd have by themselves. |
 | The verdict of an interval, or of a mean with a condition, is the first row of its table that applies. So neither is reliable if a sample behind it is doubted, or its own effective size is 0 or under the minimum. | |
 | If two samples' values agree at every draw that has weight in both, a change's own size is at most that of the difference in their raw weights, at the lower efficiency. | Working out that size, and that other changes aren't held to it. |
 | Every interval contains its estimate, which is exactly what `mean` or `percentile` gives, or the difference of the two means. | How wide it is, including the effect of `level` and which efficiency a change uses. |

@@ -241,6 +241,9 @@ pub fn Sample.mean_where(self, condition: fn(T) -> Bool, quantity: fn(T) -> F64)
       result.doubt() == :thin_answer(size, @min_effective_size)
     } else if raw_size < @min_effective_size {
       result.doubt() == :dominant_draws(raw_size, @min_effective_size)
+    } else if own_tail(@counted(@raw_weights, condition), @efficiency) is :pareto(shape)
+        and shape > @threshold {
+      result.doubt() == :heavy_tail(shape, @threshold)
     } else if size > 4.0 * raw_size {
       result.doubt() == :inflated_size(size, raw_size)
     } else {
@@ -249,6 +252,10 @@ pub fn Sample.mean_where(self, condition: fn(T) -> Bool, quantity: fn(T) -> F64)
   }
 
   claim if succeeds and @is_inflated_among(condition) { result is :unreliable(_, _) }
+  claim if succeeds and result is :reliable(_) {
+    not (own_tail(@counted(@raw_weights, condition), @efficiency) is :pareto(shape)
+      and shape > @threshold)
+  }
 
   weights = List.filled_by(@draws.size, i => {
     if @weights[i] > 0.0 and condition(@draws[i]) { @weights[i] } else { 0.0 }
@@ -513,6 +520,7 @@ fn Sample.part_doubt(self, weights: [F64]) -> Doubt? {
   raw_size = @efficiency * effective_count(raw_weights)
   verdict.judge_thinness(size, @min_effective_size)
     else verdict.judge_unsmoothed(raw_size, @min_effective_size)
+    else verdict.judge_tail(own_tail(raw_weights, @efficiency), @threshold)
     else verdict.judge_inflation(size, raw_size)
 }
 
@@ -691,9 +699,19 @@ fn normalized(weights: [F64]) -> List<F64> {
 
 // Kish's formula, which gives n for n equal weights, and 1 if one draw has all of the weight.
 fn effective_count(weights: [F64]) -> F64 {
+  scaled = relative(weights)
+  math.sum(scaled).powi(2) / math.dot(scaled, scaled)
+}
+
+// The tail that some of the draws would have as a sample by themselves. The rest have weights of 0.
+fn own_tail(raw_weights: [F64], efficiency: F64) -> Tail {
+  smoothing.smooth(relative(raw_weights), efficiency).tail
+}
+
+// Scales weights so that the largest is 1, since tiny ones would underflow a square or a fit.
+fn relative(weights: [F64]) -> List<F64> {
   largest = weights.max() else panic("there are draws")
-  relative = weights.map(weight => weight / largest)
-  math.sum(relative).powi(2) / math.dot(relative, relative)
+  weights.map(weight => weight / largest)
 }
 
 pub spec fn Sample.ignores_impossible(self, log_new: [F64]) -> Bool {

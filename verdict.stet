@@ -12,7 +12,8 @@ pub const smoothing_level = 95.0
 
 // A reason not to trust an answer.
 pub type Doubt =
-  // The tail's shape, and then the threshold that it's above.
+  // The tail's shape, of the sample or of the draws that count, and then the threshold that it's
+  // above.
   | heavy_tail(F64, F64)
   // Too few of the largest weights stand out to tell how heavy the tail is.
   | unknown_tail
@@ -99,14 +100,17 @@ pub fn default_threshold(draws: Size) -> F64 {
 }
 
 pub fn judge(tail: Tail, threshold: F64, effective_size: F64, min_effective_size: F64) -> Doubt? {
-  match tail {
-    :pareto(shape) if shape > threshold => :heavy_tail(shape, threshold)
+  judge_tail(tail, threshold) else match tail {
     :too_short => :unknown_tail
     // A tail can look light when a handful of similar draws have all of the weight.
     :pareto(_) | :flat if effective_size < min_effective_size =>
       :few_effective_draws(effective_size, min_effective_size)
     :pareto(_) | :flat => none
   }
+}
+
+pub fn judge_tail(tail: Tail, threshold: F64) -> Doubt? {
+  if tail is :pareto(shape) and shape > threshold { :heavy_tail(shape, threshold) } else { none }
 }
 
 // A lone outlier barely changes the fitted shape, so smoothing removes it, even if it has most of

@@ -183,14 +183,14 @@ test "a mean is doubted if smoothing took away a draw that mattered among those 
   expect rounds_to(milder.trusted(), "0.000256")
 }
 
+fn plain_size(weights: [F64]) -> F64 { math.sum(weights).powi(2) / math.dot(weights, weights) }
+
 test "both sizes of the draws that count allow for a chain's efficiency, at any minimum" {
   sample = with_outlier(6.0, Options { efficiency: 0.5, min_effective_size: each(100.0, 0.0) })
-  sizes = [sample.weights[15_000..], sample.raw_weights[15_000..]].map(weights => {
-    0.5 * math.sum(weights).powi(2) / math.dot(weights, weights)
-  })
-
+  size = 0.5 * plain_size(sample.weights[15_000..])
+  raw_size = 0.5 * plain_size(sample.raw_weights[15_000..])
   doubt = sample.mean_where(x => x >= 15_000.0, x => x).doubt()
-  expect is_inflated(doubt, sizes[0].to_fixed(3), sizes[1].to_fixed(3))
+  expect is_inflated(doubt, size.to_fixed(3), raw_size.to_fixed(3))
 }
 
 test "a million draws that don't count can't hide that smoothing took away two that do" {
@@ -219,6 +219,26 @@ test "a mean is doubted if the draws that count have a heavy tail, though the sa
   lenient = with_hidden_tail(0.8, Options { threshold: 0.85 })
   expect lenient.mean_where(x => x < 20_000.0, x => x) == :reliable(mean.regardless())
   expect rounds_to(with_hidden_tail(0.4).mean_where(x => x < 20_000.0, x => x).trusted(), "7503.79")
+}
+
+test "their heavy tail comes after too few draws, and before an inflated size" {
+  // Draw 20,000 is an outlier, and the 3,000 after it have a heavy tail of far smaller weights.
+  hidden = List.filled_by(3000, i => -1.2 * ((F64(i) + 0.5) / 3000.0).ln() - 10.0)
+  log_new = List.filled_by(20_000, i => F64(i) / 20_000.0) + [6.05] + hidden
+  sample = weighed(log_new)
+  expect sample.mean_where(x => x > 20_000.0, x => x) is :unreliable(_, :thin_answer(_, _))
+
+  lenient = weighed(log_new, Options { min_effective_size: 0.0 })
+  expect lenient.mean_where(x => x >= 20_000.0, x => x) is :unreliable(_, :heavy_tail(_, _))
+  (weights, raw_weights) = (lenient.weights[20_000..], lenient.raw_weights[20_000..])
+  expect plain_size(weights) > 4.0 * plain_size(raw_weights)
+}
+
+test "their tail adds no doubt if it's flat or too short" {
+  sample = weighed(List.filled(2, -1.0) + List.filled(300, -2.0) + List.filled(1000, 0.0))
+  expect weighed(List.filled(2, -1.0) + List.filled(300, -2.0)).tail == :too_short
+  expect sample.mean_where(x => x < 302.0, x => x) is :reliable(_)
+  expect sample.mean_where(x => 2.0 <= x < 302.0, x => x) is :reliable(_)
 }
 
 test "the draws that count have a heavy tail exactly if they do as a sample by themselves" (
