@@ -39,7 +39,7 @@ tmp/demo`.
 | `from_runs(runs)` | A `Sample` from several runs. |
 | `sample.mean(quantity)` | An average, or a probability if the quantity is 1 or 0. |
 | `sample.mean_where(condition, quantity)` | The average among just the draws that meet the condition. |
-| `sample.percentile(percent, quantity)` | The least value with that much of the weight at or below it. `percentiles` takes a list. |
+| `sample.percentile(percent, quantity)` | The least value with that much of the weight at or below it. A share that's short by under one part in 10^12 may count as enough, but the 100th is always the greatest value. `percentiles` takes a list. |
 | `sample.mean_interval(quantity)` | The mean, with its standard error and an interval. |
 | `sample.change_from(baseline, quantity)` | The sample's mean less the baseline's, with its standard error and an interval. |
 | `sample.percentile_interval(percent, quantity)` | The percentile, with an interval. |
@@ -208,8 +208,7 @@ Each rule holds from one run or several. They all share three limits:
 
 It isn't proved that a reliable answer rests on more than a handful of draws. The tests check that a
 handful can't have most of the weight of a reliable sample, or of the draws that count, and can't be all
-that differs in a reliable change. But where a percent falls exactly between two values, rounding can
-make a percentile the higher one. REVIEWS.md has an example.
+that differs in a reliable change.
 
 The tests use known distributions, plain versions of the formulas, generated input and a repeated
 simulation. They don't compare with another implementation.

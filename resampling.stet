@@ -1,6 +1,5 @@
 // Stratified resampling, which adds less noise than picking each draw independently.
 import random
-import ./summaries
 
 // Picks `count` positions in random order, each about as often as its share of the weight.
 pub fn pick(weights: [F64], count: Size, seed: Int) -> List<Int> {
@@ -14,7 +13,7 @@ pub fn pick(weights: [F64], count: Size, seed: Int) -> List<Int> {
     if weight > 0.0 { candidates.push(at) }
   }
 
-  totals = summaries.running_totals(candidates.map(at => weights[at]))
+  totals = running_totals(candidates.map(at => weights[at]))
   last = candidates.size - 1
 
   // Each stratum has its own random offset. With a shared one, interleaved chains could fall in
@@ -28,4 +27,19 @@ pub fn pick(weights: [F64], count: Size, seed: Int) -> List<Int> {
 
   rng.shuffle(edit picks)
   picks
+}
+
+// The totals are in units of the largest weight. Their rounding does a random pick no harm, and
+// adding them up another way would change the draws that a seed gives.
+fn running_totals(weights: [F64]) -> List<F64> {
+  claim result.size == weights.size
+
+  largest = weights.max() else return []
+  var totals = List<F64>(), total = 0.0
+  for weight in weights {
+    total += weight / largest
+    totals.push(total)
+  }
+
+  totals
 }

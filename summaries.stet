@@ -5,6 +5,9 @@ part proofs/summaries
 
 pub type Percent = F64 where 0.0 <= it <= 100.0
 
+// A share that's exactly a percent can be rounded to just under it, so this much of one is enough.
+const enough = 1.0 - 5e-13
+
 // The weight is positive.
 pub data Weighted { value: F64, weight: F64 }
 
@@ -106,23 +109,30 @@ pub fn Ranking.percentile(self, percent: Percent) -> F64 {
   last = @items.size - 1
   if percent == 100.0 { return @items[last].value }
 
-  // A share that's exactly the percent, such as 16.1, is rounded to the same float that it was.
-  @items[@totals[..last].partition_point(total => total * 100.0 / @totals[last] < percent)].value
+  needed = percent * enough
+  @items[@totals[..last].partition_point(total => total * 100.0 / @totals[last] < needed)].value
 }
 
-// The totals are in units of the largest weight, so that equal weights add up without rounding.
-pub fn running_totals(weights: [F64]) -> List<F64> {
+// The totals are in units of the largest weight. Each addition's rounding is carried into the next
+// (Kahan summation), or over many draws it would add up to more than `enough` allows for.
+fn running_totals(weights: [F64]) -> List<F64> {
   claim result.size == weights.size
   claim if weights.all(weight => 0.0 < weight < F64.infinity()) { are_ascending(result) }
 
   largest = weights.max() else return []
-  var totals = List<F64>(), total = 0.0
+  var totals = List<F64>(), total = 0.0, carried = 0.0
   for weight in weights {
     invariant if weights.all(each => 0.0 < each < F64.infinity()) {
       are_ascending(totals) and total >= 0.0 and every each in totals { each <= total }
     }
 
-    total += weight / largest
+    carried += weight / largest
+    next = total + carried
+    if next > total {
+      carried -= next - total
+      total = next
+    }
+
     totals.push(total)
   }
 

@@ -8,12 +8,15 @@ pub proof fn percentiles_are_in_order(ranking: Ranking, lower: Percent, higher: 
 
   spec totals = ranking.totals
   spec last = totals.size - 1
+  prove lower * enough <= higher * enough
   prove every i in 0..last {
     every j in 0..=i {
-      if totals[i] * 100.0 / totals[last] < lower { totals[j] * 100.0 / totals[last] < higher }
+      if totals[i] * 100.0 / totals[last] < lower * enough {
+        totals[j] * 100.0 / totals[last] < higher * enough
+      }
     }
   } by {
-    shares_are_in_order(totals[j], totals[i], totals[last], lower)
+    shares_are_in_order(totals[j], totals[i], totals[last], lower * enough)
   }
 }
 
