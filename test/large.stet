@@ -16,7 +16,19 @@ fn timed<T: Owned, E>(name: Str, work: fn() -> T fails E) -> T fails E {
   value
 }
 
+// Every other draw is a tenth likelier, give or take a blur that repeats every ten draws.
+fn check_balanced_grid() {
+  draws = List.filled_by(3 * run_size, i => F64(i))
+  zeros = List.filled(draws.size, 0.0)
+  log_new = List.filled_by(draws.size, i => F64(i % 2) * 1.1.ln() + 1e-5 * F64(i % 10))
+  sample = timed("from_run in steps", () => reweight.from_run(draws, zeros, log_new))
+  found = sample.percentiles([50.0, 95.0], x => x).trusted()
+  if found != [1_499_999.0, 2_849_999.0] { panic("{found} should each be the last of its share") }
+}
+
 fn main() {
+  check_balanced_grid()
+
   var rng = random.new(1)
   runs = run_means.map(mean => {
     draws = List.filled_by(run_size, _ => mean + rng.normal())
