@@ -634,7 +634,7 @@ fn Sample.has_same_values(
       }
     } by {
       summaries.finds_weighted(values, @weights, draw)
-      summaries.finds_weighted(other_values, other.weights, draw)
+      summaries.finds_weighted(other_values, other.weights, draw)  // Likewise for the other sample.
     }
 
     is_in_both = weight > 0.0 and other.weights[draw] > 0.0
