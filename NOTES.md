@@ -1,14 +1,11 @@
 # Notes
 
 ## Open questions about the spec
-- **Should a mean among a handful of draws be reliable, if its sample is?** The ticket only gives it
-  the sample's doubt, but rule 5 forbids that, so the rule was kept. The draws that count need the
-  minimum effective size, after smoothing and before it, as a whole sample does. So by default, a mean
-  among 99 busy days is unreliable, however many days there are in all.
-- **Should rule 11 spare a change that's only rounding?** Such a change isn't thin, as the owner
-  decided, and if neither sample was smoothed its verdict is what it was. If they were, the change
-  before smoothing is rounding too, and may be outside so narrow an interval. Rule 11 has no exception,
-  so 87 of 200 such changes were doubted, in a trial with 4,000 draws.
+- **Does rule 13 have to hold for a difference that's as small as rounding?** If the few draws that
+  differ include the one with the largest weight, every other raw weight is rounded afresh, and looks
+  as if it differed too. With 10,000 uneven weights, raising the seven largest log densities by 1e-13
+  never gave a reliable change, but by 1e-14 it did in 34 of 100 trials. Telling those apart would take
+  an exception for rounding, which the owner has ruled out, or keeping every draw's log densities.
 
 ## Rules that must always hold
 1. Smoothing never reverses the order of two weights.
@@ -43,6 +40,9 @@
 - A draw counts toward a mean with a condition if it has weight and meets the condition, which isn't
   called for a draw that has none. The answer is the sum of weight * value over those draws, divided
   by the sum of their weights. The quantity is only called for them, and if there are none, it fails.
+- The draws that count need the minimum effective size, after smoothing and before it. So by default a
+  mean among 99 busy days is unreliable, however many days there are in all.
+- A change that's only rounding gets no exception from any rule.
 - An efficiency above 1 counts as 1, and one above 10 is invalid.
 - The default threshold is min(0.7, 1 - 1/log10(n)), for n draws that have weight.
 - The tail is the largest min(n/5, 3 sqrt(n/efficiency)) weights, rounded up, of the n draws that have

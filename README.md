@@ -220,4 +220,5 @@ draw with any weight, make a mean with a condition NaN, or give an interval an i
 estimate, error or own size of NaN.
 
 Weighing a million draws takes about 60 ms, and three runs of a million about half a second.
-On those three million, a mean with a condition takes about 0.1 seconds, and an interval 0.4 at most.
+On those three million, a mean with a condition takes 0.1 to 0.3 seconds, and an interval about 0.6 at
+most.

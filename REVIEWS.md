@@ -1,4 +1,5 @@
 # Reviews
+The three bugs below have been fixed, and so have the first review's gaps 1 and 2. The other gaps remain.
 
 ## 2027-01-09, at 4d4a40a
 I called the package from a separate program. On 2,000 random cases, of one to five runs, its means,
