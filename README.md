@@ -86,7 +86,7 @@ The tightest steps that have such gaps are the ones that count, so exact steps a
 are within 0.5%. Steps that are wider or closer than this are fitted as they are, and **a heavy tail of
 them can still be called reliable,** or a light one heavy. That's so if a normal input's mean moves by
 more than about 0.03 deviations, or by less if the steps are close. A lone step, with no other weights,
-is fitted as it is too. And a smooth tail whose weights all but tie can pass for a step if one or two
+is fitted as it is too. And a smooth tail whose weights all but tie can pass for a step if a few
 stand well clear of it, which gives `:unknown_tail`.
 
 Both constructors take `Options`, with `threshold`, `min_effective_size`, and the `efficiency` of a
