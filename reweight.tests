@@ -190,6 +190,19 @@ test "resampling returns any number of the possible draws" {
   expect sample.resample(count, 1).regardless() == List<Text>.filled(count, "b")
 }
 
+// Draw i has the weight i + 1, except that draw 3 is impossible.
+fn ten_rising() -> Sample<Int> {
+  weighed(List.filled_by(10, i => if i == 3 { impossible } else { F64(i + 1).ln() }))
+}
+
+test "a seed gives the draws that it always has" {
+  expect ten_rising().resample(8, 7) == :unreliable([8, 2, 6, 7, 8, 9, 4, 7], :unknown_tail)
+}
+
+test "no percents give no percentiles, which still have a verdict" {
+  expect ten_rising().percentiles([], i => F64(i)) == :unreliable([], :unknown_tail)
+}
+
 test "a heavy tail makes resampled draws unreliable" {
   expect normal_sample(4000, 4.0, 1.0).resample(10, 1) is :unreliable(_, :heavy_tail(_, _))
 }
@@ -545,6 +558,19 @@ test "smoothing doesn't give weight to draws that are all but impossible" {
   noise = normal_draws(10_000, 0.0, 1)
   sample = weighed(List.filled_by(10_000, i => 0.1 * noise[i] - if i < 250 { 0.0 } else { 50.0 }))
   expect sample.mean(i => if i < 250 { 0.0 } else { 1.0 }).trusted() < 1e-15
+}
+
+test "smoothing can lift a few draws that are all but impossible, as README.md warns" {
+  // The tail has 300 draws, so it reaches two of those.
+  sample = weighed(List.filled_by(10_000, i => if i < 298 {
+    F64(i + 1).ln()
+  } else {
+    -50.0 - F64(i) / 10_000.0
+  }))
+
+  expect sample.mean(i => if i < 298 { 0.0 } else { 1.0 }).trusted().is_near(4.27e-5, 0.005e-5)
+  doubt = sample.mean_interval(i => if i < 298 { 0.0 } else { 1.0 }).doubt()
+  expect doubt is some(:thin_answer(size, _)) and size.is_near(6.354, 0.0005)
 }
 
 test "a reliable probability is within noise of what the raw weights say" (

@@ -59,6 +59,20 @@ test "draws stay paired when some have no weight" {
   expect rounds_to(change.effective_size, "347.14")
 }
 
+test "draws stay paired when each sample rules out different ones" {
+  baseline = weighed(List.filled(900, 0.0) + List.filled(100, impossible))
+  var calls = 0
+  estimate = without_first_hundred().change_from(baseline, x => {
+    calls += 1
+    x
+  })
+
+  change = estimate.trusted()
+  expect rounds_to(change.value, "100.0000") and rounds_to(change.standard_error, "7.0419")
+  expect rounds_to(change.effective_size, "200.00")
+  expect calls == 1800
+}
+
 test "an unusable value is named with its sample, and the baseline is checked last" {
   bad = each(F64.nan(), F64.infinity())
   (some_draws, all_draws) = (without_first_hundred(), unchanged(1000))
@@ -123,6 +137,15 @@ test "each sample's values come from its own draws, however far apart their size
 
   tripled = equally_weighted(List.filled_by(400, i => F64(i) * 3e-200))
   expect rounds_to(tripled.change_from(small, x => x).trusted().standard_error / 2e-200, "5.7735")
+}
+
+test "the order of the baseline's draws changes the error, since they're paired by position" {
+  draws = List.filled_by(1000, i => 1.1 * F64(i))
+  for (ordered, error) in [(draws, "0.91287"), (draws.reversed(), "19.170")] {
+    change = unchanged(1000).change_from(equally_weighted(ordered), x => x).trusted()
+    expect rounds_to(change.value, "-49.95") and rounds_to(change.standard_error, error)
+    expect rounds_to(change.effective_size, "750.00")
+  }
 }
 
 test "a change that's too large for a float is infinite, and inside its interval" {

@@ -1,6 +1,7 @@
 import reweight { Estimate, InvalidValue, Options, PercentileInterval, impossible }
 import ./helpers {
   indicator, is_thin, is_unsteady, pareto_tailed, parity, rounds_to, two_runs, unchanged, weighed,
+  without_first_hundred,
 }
 
 fn low_to_high(estimate: Estimate<PercentileInterval>) -> (F64, F64, F64) {
@@ -87,4 +88,14 @@ test "values may be infinite, and only those of draws that have weight are looke
 
   expect low_to_high(median) == (-infinity, 200.0, infinity) and median is :reliable(_)
   expect sample.percentile_interval(50.0, _ => F64.nan()) fails InvalidValue { draw: 1 }
+}
+
+test "the quantity is called once for each draw that has weight" {
+  var calls = 0
+  _ = without_first_hundred().percentile_interval(50.0, x => {
+    calls += 1
+    x
+  })
+
+  expect calls == 900
 }

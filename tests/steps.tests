@@ -1,7 +1,7 @@
 // A tail whose weights sit in tight steps is judged as it is when each step ties exactly.
 import random
 import reweight { Options, Sample }
-import ./helpers { at, rounds_to, weighed }
+import ./helpers { at, indicator, rounds_to, weighed }
 
 // Each draw's number of faults, given how often each number occurs.
 fn fault_counts(times: [Size]) -> List<F64> {
@@ -26,6 +26,29 @@ test "a nudge doesn't make a light tail of counts heavy" {
   sample = with_nudge(faults, 0.2, each(0.0, 1e-8, 1e-6, 1e-4))
   expect sample.tail is :pareto(shape) and shape.is_near(0.2, 0.05)
   expect rounds_to(sample.mean(x => at(faults, x)).trusted(), "0.38")
+}
+
+// 4,000 draws in one blurred step, apart from the first `count`, which are twice as likely.
+fn with_doubled(count: Size) -> Sample<F64> {
+  weighed(List.filled_by(4000, i => 0.0001 * F64(i % 100) + 2.0.ln() * indicator(i < count)))
+}
+
+test "a tail that's one blurred step is flat, or too short if it has under five draws" {
+  forty = with_doubled(40)
+  expect forty.tail == :flat
+  expect rounds_to(forty.mean(x => indicator(x < 40.0)).trusted(), "0.019743")
+
+  four = with_doubled(4)
+  expect four.tail == :too_short
+  expect four.mean(x => indicator(x < 4.0)) is :unreliable(probability, :unknown_tail)
+    and rounds_to(probability, "0.001988")
+}
+
+test "a flat tail is trusted however far it stands above the next weight, as README.md warns" {
+  faults = fault_counts([99_000, 990, 10])
+  sample = weighed(faults.map(count => 0.9 * 100.0.ln() * count))
+  expect sample.tail == :flat and rounds_to(sample.effective_size, "249.3")
+  expect rounds_to(sample.mean(x => at(faults, x)).trusted(), "0.7059")
 }
 
 // Ways for the log densities in a step to differ, by up to about `width`.
