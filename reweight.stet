@@ -3,15 +3,17 @@
 
 pub module
 
-import math
 import ./confidence
 import ./densities
 import ./intervals
 import ./mixture
 import ./resampling
-import ./smoothing { are_weights, keeps_order }
+import ./smoothing
 import ./summaries { Ranking, Weighted, weighted }
 import ./verdict
+import ./weight_math { are_weights, effective_count, keeps_order, normalized, relative }
+
+part answering, specs, weighing
 
 pub type Confidence = confidence.Confidence
 pub type Doubt = verdict.Doubt
@@ -491,349 +493,4 @@ pub fn Sample.percentile_interval(
   judged = intervals.of_percentile(ranking, percent, @efficiency, verdict.smoothing_level)
   doubt = @interval_doubt(self, interval.effective_size, raw_answer, (judged.low, judged.high))
   verdict.mark(interval, doubt)
-}
-
-// `ends` are the interval's at the level of 95. If it's from one sample, that's its baseline too.
-fn Sample.interval_doubt(
-  self,
-  baseline: Sample<T>,
-  own_size: F64,
-  raw_answer: F64,
-  ends: (F64, F64),
-) -> Doubt? {
-  claim is_verdict(result, own_size, raw_answer, ends, self, baseline)
-
-  @doubt
-    else baseline.doubt
-    else verdict.judge_steadiness(@tail)
-    else verdict.judge_steadiness(baseline.tail)
-    else verdict.judge_thinness(own_size, max(@min_effective_size, baseline.min_effective_size))
-    else verdict.judge_move(raw_answer, ends.0, ends.1)
-}
-
-// The draws that a condition leaves out can hide what's wrong with the rest, however sound the
-// sample is. So those that have these weights are judged by themselves too.
-fn Sample.part_doubt(self, weights: [F64]) -> Doubt? {
-  raw_weights =
-    List.filled_by(weights.size, i => if weights[i] > 0.0 { @raw_weights[i] } else { 0.0 })
-  size = @efficiency * effective_count(weights)
-  raw_size = @efficiency * effective_count(raw_weights)
-  verdict.judge_thinness(size, @min_effective_size)
-    else verdict.judge_unsmoothed(raw_size, @min_effective_size)
-    else verdict.judge_tail(own_tail(raw_weights, @efficiency), @threshold)
-    else verdict.judge_inflation(size, raw_size)
-}
-
-// `weights` are the sample's, or else have 0 for some more of its draws.
-fn Sample.weighted_values(
-  self,
-  weights: [F64],
-  quantity: fn(T) -> F64,
-  is_usable: fn(F64) -> Bool,
-) -> List<Weighted> fails InvalidValue {
-  proved require weights.size == @draws.size, every weight in weights { weight >= 0.0 }
-  claim if succeeds { identical(result, weighted(@draws.map(quantity), weights)) }
-  claim succeeds
-    == every i in 0..weights.size { weights[i] == 0.0 or is_usable(quantity(@draws[i])) }
-  claim if fails error {
-    0 <= error.draw < weights.size
-      and weights[error.draw] > 0.0
-      and not is_usable(quantity(@draws[error.draw]))
-  }
-
-  var items = List<Weighted>()
-  for draw, weight in weights {
-    if weight == 0.0 { continue }
-    value = quantity(@draws[draw])
-    if not is_usable(value) { fail InvalidValue { draw } }
-    items.push(Weighted { value, weight })
-  }
-
-  items
-}
-
-// Given the values of the draws that have weight, returns them with their weights before smoothing.
-fn Sample.unsmoothed(self, items: [Weighted]) -> List<Weighted> {
-  claim every values: [F64] {
-    if values.size == @weights.size and identical(items, weighted(values, @weights)) {
-      identical(result, weighted(values, @raw_shares()))
-    }
-  }
-
-  // They're scaled as `weights` were, so if nothing was smoothed, not even rounding moves an
-  // answer.
-  raw_weights = normalized(@raw_weights)
-  var raw_items = List<Weighted>(), next = 0
-  for draw, weight in @weights {
-    invariant every values: [F64] {
-      if values.size == @weights.size and identical(items, weighted(values, @weights)) {
-        next == weighted(values, @weights[..draw]).size
-          and identical(raw_items, weighted(values, @raw_shares()[..draw]))
-      }
-    }
-
-    if weight == 0.0 { continue }
-    prove every values: [F64] {
-      if values.size == @weights.size and identical(items, weighted(values, @weights)) {
-        identical(items[next].value, values[draw])
-      }
-    } by {
-      summaries.finds_weighted(values, @weights, draw)
-    }
-
-    if raw_weights[draw] > 0.0 {
-      raw_items.push(Weighted { value: items[next].value, weight: raw_weights[draw] })
-    }
-
-    next += 1
-  }
-
-  raw_items
-}
-
-// Given the values of each sample's draws that have weight, returns whether they agree at every
-// draw that has weight in both.
-fn Sample.has_same_values(
-  self,
-  items: [Weighted],
-  other: Sample<T>,
-  other_items: [Weighted],
-) -> Bool {
-  proved require @weights.size == other.weights.size
-  claim every values: [F64] {
-    every other_values: [F64] {
-      if @are_items(items, values) and other.are_items(other_items, other_values) {
-        result == @agrees(values, other, other_values)
-      }
-    }
-  }
-
-  var next = 0, other_next = 0
-  for draw, weight in @weights {
-    invariant every values: [F64] {
-      every other_values: [F64] {
-        if @are_items(items, values) and other.are_items(other_items, other_values) {
-          next == weighted(values, @weights[..draw]).size
-            and other_next == weighted(other_values, other.weights[..draw]).size
-            and every i in 0..draw {
-              if @weights[i] > 0.0 and other.weights[i] > 0.0 { values[i] == other_values[i] }
-            }
-        }
-      }
-    }
-
-    prove every values: [F64] {
-      every other_values: [F64] {
-        if @are_items(items, values)
-            and other.are_items(other_items, other_values)
-            and weight > 0.0
-            and other.weights[draw] > 0.0 {
-          identical(items[next].value, values[draw])
-            and identical(other_items[other_next].value, other_values[draw])
-        }
-      }
-    } by {
-      summaries.finds_weighted(values, @weights, draw)
-      summaries.finds_weighted(other_values, other.weights, draw)  // Likewise for the other sample.
-    }
-
-    is_in_both = weight > 0.0 and other.weights[draw] > 0.0
-    if is_in_both and items[next].value != other_items[other_next].value { return false }
-    if weight > 0.0 { next += 1 }
-    if other.weights[draw] > 0.0 { other_next += 1 }
-  }
-
-  true
-}
-
-fn weigh<T: Owned>(
-  take draws: List<T>,
-  take raw_weights: List<F64>,
-  input_doubt: Doubt?,
-  options: Options,
-) -> Sample<T> {
-  proved require raw_weights.size == draws.size
-  claim result.follows(options, input_doubt)
-
-  smoothed = smoothing.smooth(raw_weights, options.draw_worth())
-  weighted_draws = raw_weights.count(weight => weight > 0.0)
-  threshold = options.threshold else verdict.default_threshold(weighted_draws)
-
-  // A curve that doesn't fit the tail would make answers wrong with no sign in the verdict, so the
-  // raw weights are used then. A heavy tail is always smoothed, since it's marked unreliable.
-  is_smoothed = (smoothed.tail is :pareto(shape) and shape > threshold)
-    or smoothing.is_within_noise(raw_weights, smoothed.weights, options.draw_worth())
-  chosen = if is_smoothed { smoothed.weights } else { raw_weights }
-
-  weights = normalized(chosen)
-  effective_size = options.draw_worth() * effective_count(chosen)
-  raw_effective_size = options.draw_worth() * effective_count(raw_weights)
-  doubt = verdict.judge(smoothed.tail, threshold, effective_size, options.min_effective_size)
-    else verdict.judge_unsmoothed(raw_effective_size, options.min_effective_size)
-    else input_doubt
-    else verdict.judge_inflation(effective_size, raw_effective_size)
-  Sample {
-    draws,
-    raw_weights,
-    weights,
-    tail: smoothed.tail,
-    effective_size,
-    threshold,
-    efficiency: options.draw_worth(),
-    min_effective_size: options.min_effective_size,
-    doubt,
-  }
-}
-
-fn normalized(weights: [F64]) -> List<F64> {
-  proved require are_weights(weights)
-  claim keeps_order(weights, result)
-  claim every i in 0..weights.size {
-    if weights[i] == 0.0 { result[i] == 0.0 } else { result[i] >= 0.0 }
-  }
-
-  total = math.exact_sum(weights)
-  if not (total > 0.0 and total.is_finite()) { panic("some draw has a weight") }
-  weights.map(weight => weight / total)
-}
-
-// Kish's formula, which gives n for n equal weights, and 1 if one draw has all of the weight.
-fn effective_count(weights: [F64]) -> F64 {
-  scaled = relative(weights)
-  math.sum(scaled).powi(2) / math.dot(scaled, scaled)
-}
-
-// The tail that some of the draws would have as a sample by themselves. The rest have weights of 0.
-fn own_tail(raw_weights: [F64], efficiency: F64) -> Tail {
-  smoothing.smooth(relative(raw_weights), efficiency).tail
-}
-
-// Scales weights so that the largest is 1, since tiny ones would underflow a square or a fit.
-fn relative(weights: [F64]) -> List<F64> {
-  largest = weights.max() else panic("there are draws")
-  weights.map(weight => weight / largest)
-}
-
-pub spec fn Sample.ignores_impossible(self, log_new: [F64]) -> Bool {
-  @weights.size == log_new.size and every i in 0..log_new.size {
-    if log_new[i] == -F64.infinity() { @weights[i] == 0.0 }
-  }
-}
-
-// It isn't reliable if smoothing multiplied its effective size by more than 4.
-pub spec fn Sample.doubts_inflation(self, options: Options) -> Bool {
-  raw_size = min(options.efficiency, 1.0) * effective_count(@raw_weights)
-  if @effective_size > 4.0 * raw_size { @doubt is not none }
-}
-
-// The tail, the weights and the effective size are those of the raw weights, and the sample was
-// judged by the limits that the caller chose. `input_doubt` is what was wrong with its runs.
-pub spec fn Sample.follows(self, options: Options, input_doubt: Doubt?) -> Bool {
-  worth = if options.efficiency < 1.0 { options.efficiency } else { 1.0 }
-  smoothed = smoothing.smooth(@raw_weights, worth)
-  raw_size = worth * effective_count(@raw_weights)
-  minimum = options.min_effective_size
-  is_heavy = @tail is :pareto(shape) and shape > @threshold
-  fits = smoothing.is_within_noise(@raw_weights, smoothed.weights, worth)
-  used = if is_heavy or fits { smoothed.weights } else { @raw_weights }
-  identical(@tail, smoothed.tail)
-    and @efficiency == worth
-    and @min_effective_size == minimum
-    and identical(@weights, normalized(used))
-    and identical(@effective_size, worth * effective_count(used))
-    and (if options.threshold is some(chosen) {
-      @threshold == chosen
-    } else {
-      @threshold <= 0.7
-        and @threshold == verdict.default_threshold(@raw_weights.count(weight => weight > 0.0))
-    })
-    and (if is_heavy {
-      @doubt is some(:heavy_tail(reported, limit))
-        and identical(@tail, :pareto(reported))
-        and limit == @threshold
-    } else if @tail is :too_short {
-      @doubt is some(:unknown_tail)
-    } else if @effective_size < minimum {
-      @doubt == :few_effective_draws(@effective_size, minimum)
-    } else if raw_size < minimum {
-      @doubt == :dominant_draws(raw_size, minimum)
-    } else if input_doubt is none and @effective_size > 4.0 * raw_size {
-      @doubt == :inflated_size(@effective_size, raw_size)
-    } else {
-      identical(@doubt, input_doubt)
-    })
-}
-
-pub spec fn Sample.counts(self, draw: Int, condition: fn(T) -> Bool) -> Bool {
-  0 <= draw < @draws.size and @weights[draw] > 0.0 and condition(@draws[draw])
-}
-
-// These weights, with 0 for each draw that doesn't count.
-pub spec fn Sample.counted(self, weights: [F64], condition: fn(T) -> Bool) -> [F64] {
-  range_list(0, weights.size).map(i => if @counts(i, condition) { weights[i] } else { 0.0 })
-}
-
-// Smoothing multiplied the effective size of the draws that count by more than 4.
-pub spec fn Sample.is_inflated_among(self, condition: fn(T) -> Bool) -> Bool {
-  size = @efficiency * effective_count(@counted(@weights, condition))
-  size > 4.0 * (@efficiency * effective_count(@counted(@raw_weights, condition)))
-}
-
-// Each draw's share of the weight before smoothing, or 0 if it has no weight after it.
-pub spec fn Sample.raw_shares(self) -> [F64] {
-  shares = normalized(@raw_weights)
-  range_list(0, @weights.size).map(i => if @weights[i] > 0.0 { shares[i] } else { 0.0 })
-}
-
-spec fn Sample.are_items(self, items: [Weighted], values: [F64]) -> Bool {
-  values.size == @weights.size and identical(items, weighted(values, @weights))
-}
-
-// The two samples' values are equal at every draw that has weight in both.
-pub spec fn Sample.agrees(self, values: [F64], other: Sample<T>, other_values: [F64]) -> Bool {
-  values.size == @weights.size == other.weights.size == other_values.size
-    and every i in 0..values.size {
-      if @weights[i] > 0.0 and other.weights[i] > 0.0 { values[i] == other_values[i] }
-    }
-}
-
-pub spec fn Sample.has_finite_values(self, quantity: fn(T) -> F64) -> Bool {
-  every i in 0..@draws.size { @weights[i] == 0.0 or quantity(@draws[i]).is_finite() }
-}
-
-pub spec fn Sample.is_unusable(self, draw: Int, quantity: fn(T) -> F64) -> Bool {
-  0 <= draw < @draws.size and @weights[draw] > 0.0 and not quantity(@draws[draw]).is_finite()
-}
-
-// What has to be true of each sample behind a reliable interval that has this size.
-pub spec fn Sample.supports(self, own_size: F64) -> Bool {
-  @doubt is none and own_size > 0.0 and own_size >= @min_effective_size
-}
-
-// The doubt is the first that applies to an interval that has this size, this answer before
-// smoothing, and these ends at the level of 95. If it's from one sample, that's its baseline too.
-pub spec fn is_verdict<T: Owned>(
-  doubt: Doubt?,
-  own_size: F64,
-  raw_answer: F64,
-  ends: (F64, F64),
-  sample: Sample<T>,
-  baseline: Sample<T>,
-) -> Bool {
-  minimum = max(sample.min_effective_size, baseline.min_effective_size)
-  if sample.doubt is not none {
-    identical(doubt, sample.doubt)
-  } else if baseline.doubt is not none {
-    identical(doubt, baseline.doubt)
-  } else if sample.tail is :pareto(shape) and shape > 0.5 {
-    doubt == :unsteady_error(shape)
-  } else if baseline.tail is :pareto(shape) and shape > 0.5 {
-    doubt == :unsteady_error(shape)
-  } else if own_size == 0.0 or own_size < minimum {
-    doubt == :thin_answer(own_size, minimum)
-  } else if ends.0 <= raw_answer <= ends.1 {
-    doubt is none
-  } else {
-    doubt is some(:moved_by_smoothing(carried)) and identical(carried, raw_answer)
-  }
 }

@@ -1,3 +1,4 @@
+import math
 import random
 
 const infinity = F64.infinity()

@@ -1,6 +1,7 @@
 // Pareto smoothing, which replaces the largest weights with what a curve fitted to them expects.
 import math
 import ./pareto { Pareto }
+import ./weight_math { are_weights, keeps_order }
 
 part proofs/smoothing
 
@@ -38,19 +39,6 @@ const least_blurred_step = 10
 // How many standard errors smoothing may move an answer by. A tail that does follow a Pareto curve,
 // with a shape up to 0.7, hardly ever needs more.
 const allowed_errors = 2.0
-
-pub spec fn are_weights(weights: [F64]) -> Bool {
-  every i in 0..weights.size { 0.0 <= weights[i] <= 1.0 }
-}
-
-// No weight overtakes another, and equal ones stay equal.
-pub spec fn keeps_order(before: [F64], after: [F64]) -> Bool {
-  after.size == before.size and every i in 0..before.size {
-    every j in 0..before.size {
-      if before[i] <= before[j] { after[i] <= after[j] }
-    }
-  }
-}
 
 spec fn are_descending(levels: [Level]) -> Bool {
   every i in 0..levels.size {

@@ -1,0 +1,41 @@
+// Turns raw weights into a sample, by smoothing and judging them.
+part of reweight
+
+fn weigh<T: Owned>(
+  take draws: List<T>,
+  take raw_weights: List<F64>,
+  input_doubt: Doubt?,
+  options: Options,
+) -> Sample<T> {
+  proved require raw_weights.size == draws.size
+  claim result.follows(options, input_doubt)
+
+  smoothed = smoothing.smooth(raw_weights, options.draw_worth())
+  weighted_draws = raw_weights.count(weight => weight > 0.0)
+  threshold = options.threshold else verdict.default_threshold(weighted_draws)
+
+  // A curve that doesn't fit the tail would make answers wrong with no sign in the verdict, so the
+  // raw weights are used then. A heavy tail is always smoothed, since it's marked unreliable.
+  is_smoothed = (smoothed.tail is :pareto(shape) and shape > threshold)
+    or smoothing.is_within_noise(raw_weights, smoothed.weights, options.draw_worth())
+  chosen = if is_smoothed { smoothed.weights } else { raw_weights }
+
+  weights = normalized(chosen)
+  effective_size = options.draw_worth() * effective_count(chosen)
+  raw_effective_size = options.draw_worth() * effective_count(raw_weights)
+  doubt = verdict.judge(smoothed.tail, threshold, effective_size, options.min_effective_size)
+    else verdict.judge_unsmoothed(raw_effective_size, options.min_effective_size)
+    else input_doubt
+    else verdict.judge_inflation(effective_size, raw_effective_size)
+  Sample {
+    draws,
+    raw_weights,
+    weights,
+    tail: smoothed.tail,
+    effective_size,
+    threshold,
+    efficiency: options.draw_worth(),
+    min_effective_size: options.min_effective_size,
+    doubt,
+  }
+}
