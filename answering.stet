@@ -150,7 +150,7 @@ fn Sample.part_doubt(self, weights: [F64]) -> Doubt? {
   raw_size = @efficiency * effective_count(raw_weights)
   verdict.judge_thinness(size, @min_effective_size)
     else verdict.judge_unsmoothed(raw_size, @min_effective_size)
-    else verdict.judge_tail(own_tail(raw_weights, @efficiency), @threshold)
+    else verdict.judge_heaviness(own_tail(raw_weights, @efficiency), @threshold)
     else verdict.judge_inflation(size, raw_size)
 }
 

@@ -99,18 +99,42 @@ pub fn default_threshold(draws: Size) -> F64 {
   if limit < 0.7 { limit } else { 0.7 }
 }
 
-pub fn judge(tail: Tail, threshold: F64, effective_size: F64, min_effective_size: F64) -> Doubt? {
-  judge_tail(tail, threshold) else match tail {
+// Returns the first reason to doubt a sample. The sizes are its effective ones, after smoothing and
+// before it, and `input_doubt` is what's wrong with its runs.
+pub fn judge_sample(
+  tail: Tail,
+  threshold: F64,
+  size: F64,
+  raw_size: F64,
+  min_effective_size: F64,
+  input_doubt: Doubt?,
+) -> Doubt? {
+  judge_heaviness(tail, threshold)
+    else judge_shortness(tail)
+    else judge_size(size, min_effective_size)
+    else judge_unsmoothed(raw_size, min_effective_size)
+    else input_doubt
+    else judge_inflation(size, raw_size)
+}
+
+pub fn judge_heaviness(tail: Tail, threshold: F64) -> Doubt? {
+  if tail is :pareto(shape) and shape > threshold { :heavy_tail(shape, threshold) } else { none }
+}
+
+fn judge_shortness(tail: Tail) -> Doubt? {
+  match tail {
     :too_short => :unknown_tail
-    // A tail can look light when a handful of similar draws have all of the weight.
-    :pareto(_) | :flat if effective_size < min_effective_size =>
-      :few_effective_draws(effective_size, min_effective_size)
     :pareto(_) | :flat => none
   }
 }
 
-pub fn judge_tail(tail: Tail, threshold: F64) -> Doubt? {
-  if tail is :pareto(shape) and shape > threshold { :heavy_tail(shape, threshold) } else { none }
+// A tail can look light when a handful of similar draws have all of the weight.
+fn judge_size(effective_size: F64, min_effective_size: F64) -> Doubt? {
+  if effective_size < min_effective_size {
+    :few_effective_draws(effective_size, min_effective_size)
+  } else {
+    none
+  }
 }
 
 // A lone outlier barely changes the fitted shape, so smoothing removes it, even if it has most of

@@ -6,13 +6,23 @@ test "a small sample has a lower threshold" {
 }
 
 test "a heavy tail is the first reason for doubt, and a limit itself is allowed" {
-  expect judge(:pareto(0.7), 0.7, 20.0, 20.0) is none
-  expect judge(:pareto(0.71), 0.7, 900.0, 20.0) == :heavy_tail(0.71, 0.7)
-  expect judge(:pareto(0.71), 0.7, 2.0, 20.0) == :heavy_tail(0.71, 0.7)
-  expect judge(:pareto(-1.0), 0.7, 19.0, 20.0) == :few_effective_draws(19.0, 20.0)
-  expect judge(:flat, 0.7, 900.0, 20.0) is none
-  expect judge(:flat, 0.7, 19.0, 20.0) == :few_effective_draws(19.0, 20.0)
-  expect judge(:too_short, 0.7, 900.0, 20.0) == :unknown_tail
+  expect judge_sample(:pareto(0.7), 0.7, 20.0, 20.0, 20.0, none) is none
+  expect judge_sample(:pareto(0.71), 0.7, 900.0, 900.0, 20.0, none) == :heavy_tail(0.71, 0.7)
+  expect judge_sample(:pareto(0.71), 0.7, 2.0, 2.0, 20.0, none) == :heavy_tail(0.71, 0.7)
+  expect judge_sample(:pareto(-1.0), 0.7, 19.0, 19.0, 20.0, none)
+    == :few_effective_draws(19.0, 20.0)
+  expect judge_sample(:flat, 0.7, 900.0, 900.0, 20.0, none) is none
+  expect judge_sample(:flat, 0.7, 19.0, 19.0, 20.0, none) == :few_effective_draws(19.0, 20.0)
+  expect judge_sample(:too_short, 0.7, 900.0, 900.0, 20.0, none) == :unknown_tail
+}
+
+test "a sample's other doubts come in the order of README.md's table" {
+  run = Doubt.inconsistent_run(1)
+  expect judge_sample(:too_short, 0.7, 19.0, 2.0, 20.0, run) == :unknown_tail
+  expect judge_sample(:flat, 0.7, 19.0, 2.0, 20.0, run) == :few_effective_draws(19.0, 20.0)
+  expect judge_sample(:flat, 0.7, 900.0, 2.0, 20.0, run) == :dominant_draws(2.0, 20.0)
+  expect judge_sample(:flat, 0.7, 900.0, 20.0, 20.0, run) == run
+  expect judge_sample(:flat, 0.7, 900.0, 20.0, 20.0, none) == :inflated_size(900.0, 20.0)
 }
 
 test "smoothing may multiply the effective size by exactly 4" {

@@ -22,11 +22,10 @@ fn weigh<T: Owned>(
 
   weights = normalized(chosen)
   effective_size = options.draw_worth() * effective_count(chosen)
-  raw_effective_size = options.draw_worth() * effective_count(raw_weights)
-  doubt = verdict.judge(smoothed.tail, threshold, effective_size, options.min_effective_size)
-    else verdict.judge_unsmoothed(raw_effective_size, options.min_effective_size)
-    else input_doubt
-    else verdict.judge_inflation(effective_size, raw_effective_size)
+  raw_size = options.draw_worth() * effective_count(raw_weights)
+  minimum = options.min_effective_size
+  doubt =
+    verdict.judge_sample(smoothed.tail, threshold, effective_size, raw_size, minimum, input_doubt)
   Sample {
     draws,
     raw_weights,
@@ -35,7 +34,7 @@ fn weigh<T: Owned>(
     effective_size,
     threshold,
     efficiency: options.draw_worth(),
-    min_effective_size: options.min_effective_size,
+    min_effective_size: minimum,
     doubt,
   }
 }
