@@ -48,7 +48,7 @@ pub data Options {
 
 // A chain can beat independent draws at estimating some means, but that's no help once a few of its
 // draws have all of the weight.
-fn Options.draw_worth(self) -> F64 { min(@efficiency, 1.0) }
+fn Options.capped_efficiency(self) -> F64 { min(@efficiency, 1.0) }
 
 // The quantity that was asked about has no usable value for this draw, counting from 0.
 pub data InvalidValue { draw: Int }
@@ -177,7 +177,7 @@ pub fn from_runs<T: Owned>(take runs: List<Run<T>>, options: Options = Options {
       and result.follows(options, mixed.inconsistent_run.map(run => Doubt.inconsistent_run(run)))
   }
 
-  mixed = mixture.combine(runs, options.draw_worth())
+  mixed = mixture.combine(runs, options.capped_efficiency())
   input_doubt = mixed.inconsistent_run.map(run => Doubt.inconsistent_run(run))
   raw_weights = densities.ratios(mixed.log_old, mixed.log_new)
   weigh(mixture.join_draws(runs), raw_weights, input_doubt, options)

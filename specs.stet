@@ -17,18 +17,18 @@ pub spec fn Sample.doubts_inflation(self, options: Options) -> Bool {
 // The tail, the weights and the effective size are those of the raw weights, and the sample was
 // judged by the limits that the caller chose. `input_doubt` is what was wrong with its runs.
 pub spec fn Sample.follows(self, options: Options, input_doubt: Doubt?) -> Bool {
-  worth = if options.efficiency < 1.0 { options.efficiency } else { 1.0 }
-  smoothed = smoothing.smooth(@raw_weights, worth)
-  raw_size = worth * effective_count(@raw_weights)
+  efficiency = if options.efficiency < 1.0 { options.efficiency } else { 1.0 }
+  smoothed = smoothing.smooth(@raw_weights, efficiency)
+  raw_size = efficiency * effective_count(@raw_weights)
   minimum = options.min_effective_size
   is_heavy = @tail is :pareto(shape) and shape > @threshold
-  fits = smoothing.is_within_noise(@raw_weights, smoothed.weights, worth)
+  fits = smoothing.is_within_noise(@raw_weights, smoothed.weights, efficiency)
   used = if is_heavy or fits { smoothed.weights } else { @raw_weights }
   identical(@tail, smoothed.tail)
-    and @efficiency == worth
+    and @efficiency == efficiency
     and @min_effective_size == minimum
     and identical(@weights, normalized(used))
-    and identical(@effective_size, worth * effective_count(used))
+    and identical(@effective_size, efficiency * effective_count(used))
     and (if options.threshold is some(chosen) {
       @threshold == chosen
     } else {

@@ -10,19 +10,20 @@ fn weigh<T: Owned>(
   proved require raw_weights.size == draws.size
   claim result.follows(options, input_doubt)
 
-  smoothed = smoothing.smooth(raw_weights, options.draw_worth())
+  efficiency = options.capped_efficiency()
+  smoothed = smoothing.smooth(raw_weights, efficiency)
   weighted_draws = raw_weights.count(weight => weight > 0.0)
   threshold = options.threshold else verdict.default_threshold(weighted_draws)
 
   // A curve that doesn't fit the tail would make answers wrong with no sign in the verdict, so the
   // raw weights are used then. A heavy tail is always smoothed, since it's marked unreliable.
   is_smoothed = (smoothed.tail is :pareto(shape) and shape > threshold)
-    or smoothing.is_within_noise(raw_weights, smoothed.weights, options.draw_worth())
+    or smoothing.is_within_noise(raw_weights, smoothed.weights, efficiency)
   chosen = if is_smoothed { smoothed.weights } else { raw_weights }
 
   weights = normalized(chosen)
-  effective_size = options.draw_worth() * effective_count(chosen)
-  raw_size = options.draw_worth() * effective_count(raw_weights)
+  effective_size = efficiency * effective_count(chosen)
+  raw_size = efficiency * effective_count(raw_weights)
   minimum = options.min_effective_size
   doubt =
     verdict.judge_sample(smoothed.tail, threshold, effective_size, raw_size, minimum, input_doubt)
@@ -33,7 +34,7 @@ fn weigh<T: Owned>(
     tail: smoothed.tail,
     effective_size,
     threshold,
-    efficiency: options.draw_worth(),
+    efficiency,
     min_effective_size: minimum,
     doubt,
   }
