@@ -84,12 +84,19 @@ pub fn Terms.minus(self, other: Terms) -> Terms {
 
 fn Terms.are_zero(self) -> Bool { @scaled.all(term => term == 0.0) }
 
-// Puts an interval around a value that has these terms.
-pub fn around(value: F64, terms: Terms, efficiency: F64, level: Confidence) -> MeanInterval {
+// Puts an interval around a value that has these terms. Its own size is at most `size_limit`.
+pub fn around(
+  value: F64,
+  terms: Terms,
+  efficiency: F64,
+  level: Confidence,
+  size_limit: F64 = F64.infinity(),
+) -> MeanInterval {
   noise = measure(terms.scaled.map(term => Part { term }), efficiency)
   standard_error = noise.standard_error.ldexp(terms.exponent)
   (low, high) = ends(value, standard_error, confidence.normal_value(level))
-  MeanInterval { value, standard_error, low, high, effective_size: noise.effective_size }
+  effective_size = min(noise.effective_size, size_limit)
+  MeanInterval { value, standard_error, low, high, effective_size }
 }
 
 // About how many independent draws show how two sets of weights differ. Each draw's term is its

@@ -431,20 +431,17 @@ pub fn Sample.change_from(
   terms = intervals.mean_terms(items).by_position(@weights)
   baseline_terms = intervals.mean_terms(baseline_items).by_position(baseline.weights)
   efficiency = min(@efficiency, baseline.efficiency)
-  var interval = intervals.around(
-    summaries.mean(items) - summaries.mean(baseline_items),
-    terms.minus(baseline_terms),
-    efficiency,
-    level,
-  )
 
   // If only the weights differ, the change rests on the draws where they do. Its terms can hide how
   // few those are, since scaling the weights to add up to 1 moves all of the rest.
-  if @has_same_values(items, baseline, baseline_items) {
-    size = intervals.size_of_difference(@raw_weights, baseline.raw_weights, efficiency)
-    interval.effective_size = min(interval.effective_size, size)
+  size_limit = if @has_same_values(items, baseline, baseline_items) {
+    intervals.size_of_difference(@raw_weights, baseline.raw_weights, efficiency)
+  } else {
+    F64.infinity()
   }
 
+  change = summaries.mean(items) - summaries.mean(baseline_items)
+  interval = intervals.around(change, terms.minus(baseline_terms), efficiency, level, size_limit)
   raw_change =
     summaries.mean(@unsmoothed(items)) - summaries.mean(baseline.unsmoothed(baseline_items))
   judged = intervals.ends_at(interval, verdict.smoothing_level)
