@@ -29,98 +29,46 @@ fn Sample.weighted_values(
   items
 }
 
-// Given the values of the draws that have weight, returns them with their weights before smoothing.
-fn Sample.unsmoothed(self, items: [Weighted]) -> List<Weighted> {
+// Returns the values that `weighted_values` does, along with their draws' positions.
+fn Sample.outcomes(self, quantity: fn(T) -> F64, is_usable: fn(F64) -> Bool) -> Outcomes
+    fails InvalidValue {
+  claim succeeds
+    == every i in 0..@weights.size { @weights[i] == 0.0 or is_usable(quantity(@draws[i])) }
+  claim if succeeds {
+    identical(result.weights, @weights) and result.are_of(@draws.map(quantity))
+  }
+
+  proof outcomes.items_are_at_positions(@draws.map(quantity), @weights)
+  Outcomes(@weighted_values(@weights, quantity, is_usable), @weights)
+}
+
+// Returns the sample's outcomes with their shares of the weight before smoothing.
+fn Sample.unsmoothed(self, found: Outcomes) -> List<Weighted> {
+  proved require identical(found.weights, @weights), found.items.size == found.positions.size
   claim every values: [F64] {
-    if values.size == @weights.size and identical(items, weighted(values, @weights)) {
-      identical(result, weighted(values, @raw_shares()))
-    }
+    if found.are_of(values) { identical(result, weighted(values, @raw_shares())) }
+  } by {
+    outcomes.keeps_values(values, @weights, @raw_shares(), @weights.size)
   }
 
   // They're scaled as `weights` were, so if nothing was smoothed, not even rounding moves an
   // answer.
-  raw_weights = normalized(@raw_weights)
-  var raw_items = List<Weighted>(), next = 0
-  for draw, weight in @weights {
-    invariant every values: [F64] {
-      if values.size == @weights.size and identical(items, weighted(values, @weights)) {
-        next == weighted(values, @weights[..draw]).size
-          and identical(raw_items, weighted(values, @raw_shares()[..draw]))
-      }
-    }
+  total = total_weight(@raw_weights)
+  var items = List<Weighted>()
+  items.reserve(found.items.size)
+  for i, draw in found.positions {
+    invariant identical(
+      items,
+      outcomes.reweighted(found.items, found.positions[..i], @raw_shares()),
+    )
 
-    if weight == 0.0 { continue }
-    prove every values: [F64] {
-      if values.size == @weights.size and identical(items, weighted(values, @weights)) {
-        identical(items[next].value, values[draw])
-      }
-    } by {
-      summaries.finds_weighted(values, @weights, draw)
-    }
-
-    if raw_weights[draw] > 0.0 {
-      raw_items.push(Weighted { value: items[next].value, weight: raw_weights[draw] })
-    }
-
-    next += 1
-  }
-
-  raw_items
-}
-
-// Given the values of each sample's draws that have weight, returns whether they agree at every
-// draw that has weight in both.
-fn Sample.has_same_values(
-  self,
-  items: [Weighted],
-  other: Sample<T>,
-  other_items: [Weighted],
-) -> Bool {
-  proved require @weights.size == other.weights.size
-  claim every values: [F64] {
-    every other_values: [F64] {
-      if @are_items(items, values) and other.are_items(other_items, other_values) {
-        result == @agrees(values, other, other_values)
-      }
+    share = @raw_weights[draw] / total
+    if share > 0.0 {
+      items.push(Weighted { value: found.items[i].value, weight: share })
     }
   }
 
-  var next = 0, other_next = 0
-  for draw, weight in @weights {
-    invariant every values: [F64] {
-      every other_values: [F64] {
-        if @are_items(items, values) and other.are_items(other_items, other_values) {
-          next == weighted(values, @weights[..draw]).size
-            and other_next == weighted(other_values, other.weights[..draw]).size
-            and every i in 0..draw {
-              if @weights[i] > 0.0 and other.weights[i] > 0.0 { values[i] == other_values[i] }
-            }
-        }
-      }
-    }
-
-    prove every values: [F64] {
-      every other_values: [F64] {
-        if @are_items(items, values)
-            and other.are_items(other_items, other_values)
-            and weight > 0.0
-            and other.weights[draw] > 0.0 {
-          identical(items[next].value, values[draw])
-            and identical(other_items[other_next].value, other_values[draw])
-        }
-      }
-    } by {
-      summaries.finds_weighted(values, @weights, draw)
-      summaries.finds_weighted(other_values, other.weights, draw)  // Likewise for the other sample.
-    }
-
-    is_in_both = weight > 0.0 and other.weights[draw] > 0.0
-    if is_in_both and items[next].value != other_items[other_next].value { return false }
-    if weight > 0.0 { next += 1 }
-    if other.weights[draw] > 0.0 { other_next += 1 }
-  }
-
-  true
+  items
 }
 
 // `ends` are the interval's at the level of 95. If it's from one sample, that's its baseline too.

@@ -1,6 +1,7 @@
 // Standard errors and intervals, from a term for each draw that says how much it sways the answer.
 import math
 import ./confidence { Confidence }
+import ./outcomes { Outcomes }
 import ./summaries { Percent, Ranking, Weighted }
 
 // A mean or a change in one, with an interval of z standard errors on each side.
@@ -51,36 +52,31 @@ pub fn mean_terms(items: [Weighted]) -> Terms {
   Terms { scaled, exponent }
 }
 
-// Given the terms of the draws that have weight, returns those of all the draws. The rest have 0.
-pub fn Terms.by_position(self, weights: [F64]) -> Terms {
-  var scaled = List.filled(weights.size, 0.0), next = 0
-  for draw, weight in weights {
-    if weight == 0.0 { continue }
-    scaled[draw] = @scaled[next]
-    next += 1
-  }
+// Returns each draw's term in the sample's mean less its term in the baseline's. A draw has a term
+// of 0 where it has no weight.
+pub fn change_terms(sample: Outcomes, baseline: Outcomes) -> Terms {
+  require sample.weights.size == baseline.weights.size
 
-  Terms { scaled, exponent: @exponent }
-}
-
-pub fn Terms.minus(self, other: Terms) -> Terms {
-  require @scaled.size == other.scaled.size
+  after = mean_terms(sample.items)
+  before = mean_terms(baseline.items)
 
   // A constant has no terms, so its scale mustn't push the other's out of a float's range.
-  exponent = if @are_zero() {
-    other.exponent
-  } else if other.are_zero() {
-    @exponent
+  exponent = if after.are_zero() {
+    before.exponent
+  } else if before.are_zero() {
+    after.exponent
   } else {
-    max(@exponent, other.exponent)
+    max(after.exponent, before.exponent)
   }
 
-  scaled = List.filled_by(@scaled.size, i => {
-    @scaled[i].ldexp(@exponent - exponent) - other.scaled[i].ldexp(other.exponent - exponent)
-  })
-
+  var scaled = List.filled(sample.weights.size, 0.0)
+  for i, draw in sample.positions { scaled[draw] = after.at_scale(i, exponent) }
+  for i, draw in baseline.positions { scaled[draw] -= before.at_scale(i, exponent) }
   Terms { scaled, exponent }
 }
+
+// Returns one of the terms, divided by 2^exponent.
+fn Terms.at_scale(self, i: Int, exponent: Int) -> F64 { @scaled[i].ldexp(@exponent - exponent) }
 
 fn Terms.are_zero(self) -> Bool { @scaled.all(term => term == 0.0) }
 

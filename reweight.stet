@@ -7,11 +7,14 @@ import ./confidence
 import ./densities
 import ./intervals
 import ./mixture
+import ./outcomes { Outcomes }
 import ./resampling
 import ./smoothing
 import ./summaries { Ranking, Weighted, weighted }
 import ./verdict
-import ./weight_math { are_weights, effective_count, keeps_order, normalized, relative }
+import ./weight_math {
+  are_weights, effective_count, keeps_order, normalized, relative, total_weight,
+}
 
 part answering, specs, weighing
 
@@ -358,10 +361,10 @@ pub fn Sample.mean_interval(
 
   claim if succeeds and result is :reliable(interval) { @supports(interval.effective_size) }
 
-  items = @weighted_values(@weights, quantity, F64.is_finite)
-  interval =
-    intervals.around(summaries.mean(items), intervals.mean_terms(items), @efficiency, level)
-  raw_mean = summaries.mean(@unsmoothed(items))
+  found = @outcomes(quantity, F64.is_finite)
+  terms = intervals.mean_terms(found.items)
+  interval = intervals.around(summaries.mean(found.items), terms, @efficiency, level)
+  raw_mean = summaries.mean(@unsmoothed(found))
   judged = intervals.ends_at(interval, verdict.smoothing_level)
   verdict.mark(interval, @interval_doubt(self, interval.effective_size, raw_mean, judged))
 }
@@ -423,27 +426,24 @@ pub fn Sample.change_from(
     fail :different_lengths(@draws.size, baseline.draws.size)
   }
 
-  items = @weighted_values(@weights, quantity, F64.is_finite) catch e { fail :in_sample(e) }
-  baseline_items = baseline.weighted_values(baseline.weights, quantity, F64.is_finite) catch e {
-    fail :in_baseline(e)
-  }
-
-  terms = intervals.mean_terms(items).by_position(@weights)
-  baseline_terms = intervals.mean_terms(baseline_items).by_position(baseline.weights)
+  own = @outcomes(quantity, F64.is_finite) catch e { fail :in_sample(e) }
+  other = baseline.outcomes(quantity, F64.is_finite) catch e { fail :in_baseline(e) }
+  proof outcomes.items_are_at_positions(@draws.map(quantity), @weights)
+  proof outcomes.items_are_at_positions(baseline.draws.map(quantity), baseline.weights)
   efficiency = min(@efficiency, baseline.efficiency)
 
   // If only the weights differ, the change rests on the draws where they do. Its terms can hide how
   // few those are, since scaling the weights to add up to 1 moves all of the rest.
-  size_limit = if @has_same_values(items, baseline, baseline_items) {
+  size_limit = if own.agrees_with(other) {
     intervals.size_of_difference(@raw_weights, baseline.raw_weights, efficiency)
   } else {
     F64.infinity()
   }
 
-  change = summaries.mean(items) - summaries.mean(baseline_items)
-  interval = intervals.around(change, terms.minus(baseline_terms), efficiency, level, size_limit)
-  raw_change =
-    summaries.mean(@unsmoothed(items)) - summaries.mean(baseline.unsmoothed(baseline_items))
+  change = summaries.mean(own.items) - summaries.mean(other.items)
+  terms = intervals.change_terms(own, other)
+  interval = intervals.around(change, terms, efficiency, level, size_limit)
+  raw_change = summaries.mean(@unsmoothed(own)) - summaries.mean(baseline.unsmoothed(other))
   judged = intervals.ends_at(interval, verdict.smoothing_level)
   verdict.mark(interval, @interval_doubt(baseline, interval.effective_size, raw_change, judged))
 }
@@ -482,10 +482,10 @@ pub fn Sample.percentile_interval(
 
   claim if succeeds and result is :reliable(interval) { @supports(interval.effective_size) }
 
-  items = @weighted_values(@weights, quantity, value => not value.is_nan())
-  if not summaries.are_usable(items) { panic("weights are finite") }
-  raw_answer = Ranking.new(@unsmoothed(items)).percentile(percent)
-  ranking = Ranking.new(items)
+  found = @outcomes(quantity, value => not value.is_nan())
+  if not summaries.are_usable(found.items) { panic("weights are finite") }
+  raw_answer = Ranking.new(@unsmoothed(found)).percentile(percent)
+  ranking = Ranking.new(found.items)
   interval = intervals.of_percentile(ranking, percent, @efficiency, level)
   judged = intervals.of_percentile(ranking, percent, @efficiency, verdict.smoothing_level)
   doubt = @interval_doubt(self, interval.effective_size, raw_answer, (judged.low, judged.high))

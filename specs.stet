@@ -73,10 +73,6 @@ pub spec fn Sample.raw_shares(self) -> [F64] {
   range_list(0, @weights.size).map(i => if @weights[i] > 0.0 { shares[i] } else { 0.0 })
 }
 
-spec fn Sample.are_items(self, items: [Weighted], values: [F64]) -> Bool {
-  values.size == @weights.size and identical(items, weighted(values, @weights))
-}
-
 // The two samples' values are equal at every draw that has weight in both.
 pub spec fn Sample.agrees(self, values: [F64], other: Sample<T>, other_values: [F64]) -> Bool {
   values.size == @weights.size == other.weights.size == other_values.size

@@ -22,9 +22,14 @@ pub fn normalized(weights: [F64]) -> List<F64> {
     if weights[i] == 0.0 { result[i] == 0.0 } else { result[i] >= 0.0 }
   }
 
+  total = total_weight(weights)
+  weights.map(weight => weight / total)
+}
+
+pub fn total_weight(weights: [F64]) -> F64 {
   total = math.exact_sum(weights)
   if not (total > 0.0 and total.is_finite()) { panic("some draw has a weight") }
-  weights.map(weight => weight / total)
+  total
 }
 
 // Kish's formula, which gives n for n equal weights, and 1 if one draw has all of the weight.

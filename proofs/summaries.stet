@@ -26,14 +26,3 @@ proof fn shares_are_in_order(a: F64, b: F64, total: F64, percent: F64) {
 
   prove 0.0 <= a * 100.0 <= b * 100.0
 }
-
-// A draw's item comes right after those of the draws before it.
-pub proof fn finds_weighted(values: [F64], weights: [F64], draw: Int) {
-  claim if 0 <= draw < weights.size <= values.size and weights[draw] > 0.0 {
-    at = weighted(values, weights[..draw]).size
-    at < weighted(values, weights).size
-      and identical(weighted(values, weights)[at].value, values[draw])
-  }
-
-  if 0 <= draw < weights.size - 1 { finds_weighted(values, weights[..weights.size - 1], draw) }
-}
