@@ -266,6 +266,9 @@ pub fn Sample.mean_where(self, condition: fn(T) -> Bool, quantity: fn(T) -> F64)
     if @weights[i] > 0.0 and condition(@draws[i]) { @weights[i] } else { 0.0 }
   })
 
+  // This step keeps the proof of the verdict short.
+  prove identical(weights, @counted(@weights, condition))
+
   if weights.all(weight => weight == 0.0) { fail :no_draw_counts }
   items = @weighted_values(weights, quantity, F64.is_finite) catch e { fail :invalid_value(e) }
   prove every item in items {

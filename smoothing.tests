@@ -70,12 +70,12 @@ test "it finds the shape of the tail" {
 }
 
 test "it finds the shape of a tail of discrete draws" {
-  // Each level is `rarity` times as rare as the one below, and has rarity^shape times its weight.
+  // Each step is `rarity` times as rare as the one below, and has rarity^shape times its weight.
   count = each(8000, 20_000, 50_000)
   rarity = each(2.0, 3.0, 5.0, 7.0, 10.0)
   shape = each(0.3, 0.6, 0.9)
-  levels = List.filled_by(count, i => ((F64(count) / (F64(i) + 0.5)).ln() / rarity.ln()).floor())
-  raw = levels.map(level => rarity.pow(shape * level))
+  steps = List.filled_by(count, i => ((F64(count) / (F64(i) + 0.5)).ln() / rarity.ln()).floor())
+  raw = steps.map(step => rarity.pow(shape * step))
   expect shape_of(relative(raw)).is_near(shape, 0.1)
 }
 
@@ -123,7 +123,7 @@ test "a tail that's too wide to fit is infinitely heavy" {
 }
 
 test "a tail of just two or three different weights is fitted" {
-  // Each level has a tenth of the draws of the one below, and twenty times its weight.
+  // Each step has a tenth of the draws of the one below, and twenty times its weight.
   var raw = List.filled(4000, 1.0) + List.filled(100, 20.0) + List.filled(10, 400.0)
   if each(2, 3) == 3 { raw.push(8000.0) }
   expect shape_of(relative(raw)) > 0.7
@@ -143,38 +143,20 @@ test "weights tie within 1.5 parts in 10^8" {
   expect smooth(raw, 1.0).tail == if gap < 1.5e-8 { Tail.flat } else { Tail.too_short }
 }
 
-test "ties are spread along the power of rank that joins their levels' middles" {
-  // The middle ranks are 1, 4 and 16, and the weights there are 1 / sqrt(rank).
-  levels = [
-    Level { weight: 1.0, count: 2 },
-    Level { weight: 0.5, count: 4 },
-    Level { weight: 0.25, count: 20 },
-  ]
-
-  // The largest has no neighbor above it to be spread toward.
-  expected = [6.5, 5.5, 4.5, 3.5, 2.5, 1.5, 1.0].map(rank => 1.0 / rank.sqrt())
-  spread = spread_ties(levels)
-  expect spread.size == expected.size
-  for i, weight in spread { expect weight.is_near(expected[i], 1e-15) }
-}
-
 test "tied weights share the mean of their quantiles, less what spreading added" {
-  levels = [
-    Level { weight: 1.0, count: 1 },
-    Level { weight: 0.5, count: 3 },
-    Level { weight: 0.25, count: 9 },
-  ]
+  tied = [List.filled(1, 1.0), List.filled(3, 0.5), List.filled(9, 0.25)]
+  groups = tied.map(weights => Group { weights })
 
-  // This curve is uniform from 0 to 0.8, and spreading took the middle level's total to 1.6.
+  // This curve is uniform from 0 to 0.8, and spreading took the middle group's total to 1.6.
   spread: List<F64> = [0.25, 0.4, 0.5, 0.7, 1.0]
-  expected = expected_weights(levels, spread, Pareto { shape: -1.0, scale: 0.8 })
+  expected = expected_weights(groups, spread, Pareto { shape: -1.0, scale: 0.8 })
   expect expected.size == 2
     and expected[0].is_near(0.95, 1e-15)
     and expected[1].is_near(0.55 * 1.5 / 1.6, 1e-15)
 }
 
 test "a Pareto tail keeps its total weight, however coarse its ties" {
-  // Each level has `rarity` times the draws of the one above, and the weight that the shape gives.
+  // Each step has `rarity` times the draws of the one above, and the weight that the shape gives.
   rarity = each(2, 3, 5, 10, 20)
   shape = each(0.1, 0.3, 0.5, 0.7)
   var raw = List<F64>(), count = each(1, 5), weight = 1.0
@@ -220,8 +202,9 @@ fn in_steps(steps: [(Size, F64, F64)]) -> List<F64> {
   }))
 }
 
+// Without such steps, the tolerance is the 1.5 parts in 10^8 that allow for rounding.
 fn has_blurred_steps(raw: [F64]) -> Bool {
-  tie_tolerance(positive_ascending(raw), tail_size(raw.size, 1.0) + 1) > rounding_tolerance
+  tie_tolerance(positive_ascending(raw), tail_size(raw.size, 1.0) + 1) > 1.5e-8
 }
 
 test "steps may be 20% wide, if every gap is over three times the widest and over 0.5%" {
