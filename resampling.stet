@@ -13,7 +13,7 @@ pub fn pick(weights: [F64], count: Size, seed: Int) -> List<Int> {
     if weight > 0.0 { candidates.push(at) }
   }
 
-  totals = running_totals(candidates.map(at => weights[at]))
+  totals = uncompensated_totals(candidates.map(at => weights[at]))
   last = candidates.size - 1
 
   // Each stratum has its own random offset. With a shared one, interleaved chains could fall in
@@ -29,9 +29,9 @@ pub fn pick(weights: [F64], count: Size, seed: Int) -> List<Int> {
   picks
 }
 
-// The totals are in units of the largest weight. Their rounding does a random pick no harm, and
-// adding them up another way would change the draws that a seed gives.
-fn running_totals(weights: [F64]) -> List<F64> {
+// Returns running totals, in units of the largest weight. Their rounding is left in, since it does
+// a random pick no harm, and adding them up another way would change the draws that a seed gives.
+fn uncompensated_totals(weights: [F64]) -> List<F64> {
   claim result.size == weights.size
 
   largest = weights.max() else return []

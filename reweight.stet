@@ -44,8 +44,9 @@ pub data Options {
   efficiency: Efficiency = 1.0,
   // The heaviest tail shape to trust. By default it's 0.7, or less with under 2,155 weighted draws.
   threshold: Limit? = none,
-  // The smallest effective sample size to trust. The fitted shape is noisy, and with much less than
-  // 100, answers that are far off often pass as reliable.
+  // The smallest effective size to trust, of the whole sample, of the draws that count toward a
+  // mean with a condition, and of an interval's own answer. The fitted shape is noisy, and with
+  // much less than 100, answers that are far off often pass as reliable.
   min_effective_size: Limit = 100.0,
 }
 
@@ -368,7 +369,7 @@ pub fn Sample.mean_interval(
   terms = intervals.mean_terms(found.items)
   interval = intervals.around(summaries.mean(found.items), terms, @efficiency, level)
   raw_mean = summaries.mean(@unsmoothed(found))
-  judged = intervals.ends_at(interval, verdict.smoothing_level)
+  judged = intervals.ends_at(interval, verdict.judging_confidence)
   verdict.mark(interval, @interval_doubt(self, interval.effective_size, raw_mean, judged))
 }
 
@@ -447,7 +448,7 @@ pub fn Sample.change_from(
   terms = intervals.change_terms(own, other)
   interval = intervals.around(change, terms, efficiency, level, size_limit)
   raw_change = summaries.mean(@unsmoothed(own)) - summaries.mean(baseline.unsmoothed(other))
-  judged = intervals.ends_at(interval, verdict.smoothing_level)
+  judged = intervals.ends_at(interval, verdict.judging_confidence)
   verdict.mark(interval, @interval_doubt(baseline, interval.effective_size, raw_change, judged))
 }
 
@@ -490,7 +491,7 @@ pub fn Sample.percentile_interval(
   raw_answer = Ranking.new(@unsmoothed(found)).percentile(percent)
   ranking = Ranking.new(found.items)
   interval = intervals.of_percentile(ranking, percent, @efficiency, level)
-  judged = intervals.of_percentile(ranking, percent, @efficiency, verdict.smoothing_level)
+  judged = intervals.of_percentile(ranking, percent, @efficiency, verdict.judging_confidence)
   doubt = @interval_doubt(self, interval.effective_size, raw_answer, (judged.low, judged.high))
   verdict.mark(interval, doubt)
 }

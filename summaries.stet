@@ -100,7 +100,7 @@ pub fn Ranking.new(take items: List<Weighted>) -> Ranking {
   claim if are_usable(old items) { result.is_ordered() }
 
   items.sort_by(item => item.value)
-  totals = running_totals(items.map(item => item.weight))
+  totals = compensated_totals(items.map(item => item.weight))
   Ranking { items, totals }
 }
 
@@ -113,9 +113,9 @@ pub fn Ranking.percentile(self, percent: Percent) -> F64 {
   @items[@totals[..last].partition_point(total => total * 100.0 / @totals[last] < needed)].value
 }
 
-// The totals are in units of the largest weight. Each addition's rounding is carried into the next
-// (Kahan summation), or over many draws it would add up to more than `enough` allows for.
-fn running_totals(weights: [F64]) -> List<F64> {
+// Returns running totals, in units of the largest weight. Each addition's rounding is carried into
+// the next (Kahan summation), or over many draws it would add up to more than `enough` allows for.
+fn compensated_totals(weights: [F64]) -> List<F64> {
   claim result.size == weights.size
   claim if weights.all(weight => 0.0 < weight < F64.infinity()) { are_ascending(result) }
 

@@ -1,14 +1,16 @@
 // Decides whether answers can be trusted, and marks them so.
 import ./smoothing { Tail }
 
-// How many times its size before smoothing a reliable sample's effective size may be.
+// The most that smoothing may multiply an effective size by. That goes for a whole sample, and for
+// the draws that count toward a mean with a condition.
 const allowed_inflation = 4.0
 
 // The heaviest tail whose weights have a variance, which a standard error relies on.
 const steady_shape = 0.5
 
-// The level of the interval that has to hold the answer before smoothing, whatever was asked for.
-pub const smoothing_level = 95.0
+// The confidence level of the interval that has to hold the answer before smoothing, whatever level
+// was asked for.
+pub const judging_confidence = 95.0
 
 // A reason not to trust an answer.
 pub type Doubt =
@@ -49,7 +51,7 @@ Doubt is Shown {
       :unsteady_error(shape) => "the weights' tail has shape {shape.to_fixed(2)}, and above {steady_shape} a few large weights make the error bar unsteady"
       :thin_answer(size, minimum) if size == 0.0 => "no draw shows how far off this answer could be, so its own effective size is 0, and min_effective_size is {minimum}"
       :thin_answer(size, minimum) => "this answer rests on too few draws: its own effective size is {size.to_fixed(1)}, and min_effective_size is {minimum}"
-      :moved_by_smoothing(raw_answer) => "smoothing moved this answer further than its error bar allows for: before smoothing it was {raw_answer}, which is outside the {smoothing_level}% interval"
+      :moved_by_smoothing(raw_answer) => "smoothing moved this answer further than its error bar allows for: before smoothing it was {raw_answer}, which is outside the {judging_confidence}% interval"
     }
   }
 }
