@@ -147,6 +147,8 @@ pub fn from_run<T: Owned>(
 
   claim if succeeds { densities.are_ratios(result.raw_weights, log_old, log_new) }
   claim if succeeds { result.follows(options, none) }
+
+  // This follows from the claim above, and states NOTES.md's rule 3 on an inflated size plainly.
   claim if succeeds { result.doubts_inflation(options) }
 
   densities.check_run(0, draws.size, log_old, log_new)
@@ -173,13 +175,15 @@ pub fn from_runs<T: Owned>(take runs: List<Run<T>>, options: Options = Options {
   }
 
   claim if succeeds { result.ignores_impossible(log_new) }
-  claim if succeeds { result.doubts_inflation(options) }
 
   claim if succeeds and mixture.combine(old runs, min(options.efficiency, 1.0)) returns mixed {
     mixture.are_mixed(mixed.log_old, old runs)
       and densities.are_ratios(result.raw_weights, mixed.log_old, log_new)
       and result.follows(options, mixed.inconsistent_run.map(run => Doubt.inconsistent_run(run)))
   }
+
+  // This follows from the claim above, and states NOTES.md's rule 3 on an inflated size plainly.
+  claim if succeeds { result.doubts_inflation(options) }
 
   mixed = mixture.combine(runs, options.capped_efficiency())
   input_doubt = mixed.inconsistent_run.map(run => Doubt.inconsistent_run(run))
@@ -190,12 +194,8 @@ pub fn from_runs<T: Owned>(take runs: List<Run<T>>, options: Options = Options {
 // Estimates the mean of a quantity under the new assumptions. For a probability, make the quantity
 // 1 or 0. It isn't called for a draw that has no weight.
 pub fn Sample.mean(self, quantity: fn(T) -> F64) -> Estimate<F64> fails InvalidValue {
-  claim succeeds
-    == every i in 0..@draws.size { @weights[i] == 0.0 or quantity(@draws[i]).is_finite() }
-  claim if fails error {
-    @weights[error.draw] > 0.0 and not quantity(@draws[error.draw]).is_finite()
-  }
-
+  claim succeeds == @has_finite_values(quantity)
+  claim if fails error { @is_unusable(error.draw, quantity) }
   claim if succeeds { identical(result.doubt(), @doubt) }
   claim if succeeds {
     identical(result.regardless(), summaries.mean(weighted(@draws.map(quantity), @weights)))
@@ -257,6 +257,8 @@ pub fn Sample.mean_where(self, condition: fn(T) -> Bool, quantity: fn(T) -> F64)
     }
   }
 
+  // These two follow from the claim above, and state NOTES.md's rule 3 plainly for the draws that
+  // count. They have to stay true however the doubts are ordered.
   claim if succeeds and @is_inflated_among(condition) { result is :unreliable(_, _) }
   claim if succeeds and result is :reliable(_) {
     not (own_tail(@counted(@raw_weights, condition), @efficiency) is :pareto(shape)
@@ -363,6 +365,7 @@ pub fn Sample.mean_interval(
       and is_verdict(result.doubt(), interval.effective_size, raw_answer, ends, self, self)
   }
 
+  // This follows from the claim above, and states NOTES.md's rule 5 plainly for an interval.
   claim if succeeds and result is :reliable(interval) { @supports(interval.effective_size) }
 
   found = @outcomes(quantity, F64.is_finite)
@@ -414,6 +417,7 @@ pub fn Sample.change_from(
       )
   }
 
+  // This follows from the claim above, and states NOTES.md's rule 5 plainly for an interval.
   claim if succeeds and result is :reliable(interval) {
     @supports(interval.effective_size) and baseline.supports(interval.effective_size)
   }
@@ -484,6 +488,7 @@ pub fn Sample.percentile_interval(
       )
   }
 
+  // This follows from the claim above, and states NOTES.md's rule 5 plainly for an interval.
   claim if succeeds and result is :reliable(interval) { @supports(interval.effective_size) }
 
   found = @outcomes(quantity, value => not value.is_nan())
