@@ -1,27 +1,8 @@
 import math
 import random
-
-const infinity = F64.infinity()
-
-fn log_normal(x: F64, mean: F64, deviation: F64) -> F64 {
-  -0.5 * ((x - mean) / deviation).powi(2) - deviation.ln()
-}
-
-fn normal_draws(count: Size, mean: F64, seed: Int) -> List<F64> {
-  var rng = random.new(seed)
-  List.filled_by(count, _ => mean + rng.normal())
-}
-
-// Reweights draws from the standard normal distribution to another normal one.
-fn normal_sample(
-  count: Size,
-  mean: F64,
-  deviation: F64,
-  options: Options = Options {},
-) -> Sample<F64> {
-  draws = normal_draws(count, 0.0, 1)
-  log_old = draws.map(x => log_normal(x, 0.0, 1.0))
-  from_run(draws, log_old, draws.map(x => log_normal(x, mean, deviation)), options)
+import ./tests/helpers {
+  at, indicator, infinity, is_inflated, kish_size, light_tail, log_normal, normal_draws,
+  normal_sample, raw_shares, weighed, with_outlier,
 }
 
 test "weights are in proportion to new density over old" {
@@ -52,7 +33,7 @@ test "a draw with a larger density ratio never has a smaller weight" {
   sample = normal_sample(2000, each(0.5, 3.0, 200.0), 1.0)
   order = List.filled_by(2000, i => i).sorted_by(i => sample.draws[i])
   expect order.map(i => sample.weights[i]).is_sorted()
-  expect sample.tail is :pareto(_) and sample.weights != normalized(sample.raw_weights)
+  expect sample.tail is :pareto(_) and sample.weights != raw_shares(sample)
 }
 
 test "the most extreme log densities don't overflow" {
@@ -87,12 +68,12 @@ test "input that makes no sense is refused" {
 }
 
 test "each error says what's wrong, and where" {
-  at = Position { run: 2, draw: 1 }
+  place = Position { run: 2, draw: 1 }
   expect "{InputError.no_draws}" == "there are no draws"
   expect "{InputError.no_possible_draw}" == "every draw is impossible under the new assumptions"
   expect "{InputError.wrong_count(2)}" == "run 2 has the wrong number of log densities"
-  expect "{InputError.bad_old_density(at)}" == "draw 1 of run 2 has an invalid old log density"
-  expect "{InputError.bad_new_density(at)}" == "draw 1 of run 2 has an invalid new log density"
+  expect "{InputError.bad_old_density(place)}" == "draw 1 of run 2 has an invalid old log density"
+  expect "{InputError.bad_new_density(place)}" == "draw 1 of run 2 has an invalid new log density"
   expect "{InvalidValue { draw: 3 }}" == "the quantity is NaN or infinite for draw 3"
 }
 
@@ -192,112 +173,21 @@ test "resampling returns any number of the possible draws" {
 }
 
 // Draw i has the weight i + 1, except that draw 3 is impossible.
-fn ten_rising() -> Sample<Int> {
+fn ten_rising() -> Sample<F64> {
   weighed(List.filled_by(10, i => if i == 3 { impossible } else { F64(i + 1).ln() }))
 }
 
 test "a seed gives the draws that it always has" {
-  expect ten_rising().resample(8, 7) == :unreliable([8, 2, 6, 7, 8, 9, 4, 7], :unknown_tail)
+  expect ten_rising().resample(8, 7)
+    == :unreliable([8.0, 2.0, 6.0, 7.0, 8.0, 9.0, 4.0, 7.0], :unknown_tail)
 }
 
 test "no percents give no percentiles, which still have a verdict" {
-  expect ten_rising().percentiles([], i => F64(i)) == :unreliable([], :unknown_tail)
+  expect ten_rising().percentiles([], x => x) == :unreliable([], :unknown_tail)
 }
 
 test "a heavy tail makes resampled draws unreliable" {
   expect normal_sample(4000, 4.0, 1.0).resample(10, 1) is :unreliable(_, :heavy_tail(_, _))
-}
-
-// Runs from normal distributions with these means, for a new one whose mean is 0.
-fn normal_runs(means: [F64], sizes: [Size], new_deviation: F64, seed: Int = 0) -> List<Run<F64>> {
-  List.filled_by(means.size, run => {
-    draws = normal_draws(sizes[run], means[run], seed * means.size + run)
-    log_old = means.map(mean => draws.map(x => log_normal(x, mean, 1.0)))
-    Run { draws, log_old, log_new: draws.map(x => log_normal(x, 0.0, new_deviation)) }
-  })
-}
-
-test "several runs are weighed by the mixture of their densities" (a: u8, b: u8, seed: Int) {
-  sizes: List<Size> = [Int(a), Int(b), 1]
-  means: List<F64> = [-1.0, 0.5, 2.0]
-  sample = from_runs(normal_runs(means, sizes, 1.5, seed % 1000))
-  plain = sample.draws.map(x => {
-    var mixed = 0.0
-    for run, mean in means { mixed += F64(sizes[run]) * log_normal(x, mean, 1.0).exp() }
-    log_normal(x, 0.0, 1.5).exp() / mixed
-  })
-
-  largest = plain.max() else panic("no draws")
-  expect sample.draws.size == sizes.sum()
-  for i, weight in sample.raw_weights { expect weight.is_near(plain[i] / largest, 1e-12) }
-}
-
-test "runs that each miss the new distribution can cover it together" {
-  runs = normal_runs([-2.5, 2.5], [2000, 6000], 1.0)
-  expect from_run(runs[0].draws, runs[0].log_old[0], runs[0].log_new).doubt is not none
-  sample = from_runs(runs)
-  expect sample.mean(x => x).trusted().is_near(0.0, 0.1)
-  expect sample.mean(x => x * x).trusted().is_near(1.0, 0.1)
-}
-
-test "a draw may be impossible under another run's assumptions" {
-  sample = from_runs<Int>([
-    Run {
-      draws: [1, 2],
-      log_old: [[0.0, 0.0], [impossible, impossible]],
-      log_new: [0.0, impossible],
-    },
-    Run { draws: [3], log_old: [[impossible], [0.0]], log_new: [0.0] },
-  ])
-
-  expect sample.draws == [1, 2, 3] and sample.weights[1] == 0.0
-  expect sample.weights[2].is_near(2.0 / 3.0, 1e-15)
-}
-
-test "a bad run is refused by its position" {
-  good = normal_runs([0.0, 1.0], [3, 3], 1.0)
-  last = Position { run: 1, draw: 2 }
-  var runs = copy good
-  runs[1].log_old[each(0, 1)][2] = each(F64.nan(), infinity)
-  expect from_runs(runs) fails :bad_old_density(last)
-  runs = good
-  runs[1].log_old[1][2] = impossible
-  expect from_runs(runs) fails :bad_old_density(last)
-  runs = good
-  runs[1].log_new[2] = F64.nan()
-  expect from_runs(runs) fails :bad_new_density(last)
-  runs = good
-  runs[1].log_old[0].push(0.0)
-  expect from_runs(runs) fails :wrong_count(1)
-  expect from_runs<F64>([good[0]]) fails :wrong_count(0)
-  expect from_runs<F64>([]) fails :no_draws
-}
-
-test "a run that lacks its normalizing constant makes estimates unreliable" {
-  constant = each(-300.0, -1.0, 1.0, 300.0)
-  var runs = normal_runs([-0.5, 0.5], [1000, 2000], 1.0)
-  for edit run in runs {
-    run.log_old[1] = run.log_old[1].map(value => value + constant)
-  }
-
-  expect from_runs(runs).mean(x => x) is :unreliable(_, :inconsistent_run(_))
-}
-
-test "a constant that every run leaves out does no harm" {
-  var runs = normal_runs([-0.5, 0.5], [1000, 2000], 1.0)
-  for edit run in runs {
-    run.log_old = run.log_old.map(list => list.map(value => value - 300.0))
-  }
-
-  expect from_runs(runs).mean(x => x).trusted().is_near(0.0, 0.1)
-}
-
-test "correct runs are consistent, however much they overlap" {
-  distance = each(0.0, 1.0, 3.0, 6.0, 100.0)
-  for seed in 0..40 {
-    runs = normal_runs([0.0, distance, -distance], [300, 100, 10], 1.0, seed)
-    expect mixture.combine(runs, 1.0).inconsistent_run is none
-  }
 }
 
 test "smoothing can't hide a draw that has most of the weight" {
@@ -309,11 +199,6 @@ test "smoothing can't hide a draw that has most of the weight" {
   sample = from_run(draws, List.filled(draws.size, 0.0), log_new)
   expect sample.effective_size > 10_000.0
   expect sample.doubt is some(:dominant_draws(_, _))
-}
-
-// Weighs draws whose old log densities are all 0. Each draw is its own position.
-fn weighed(log_new: [F64], options: Options = Options {}) -> Sample<Int> {
-  from_run(List.filled_by(log_new.size, i => i), List.filled(log_new.size, 0.0), log_new, options)
 }
 
 test "no efficiency makes a draw count for more than one" {
@@ -386,50 +271,6 @@ test "a reliable answer never has half of its weight on 24 draws" (
   }
 }
 
-// Two runs of 2,000 draws, whose densities say that any draw is the first run's with probability
-// `share`. Only 0.5 would fit.
-fn lopsided_runs(share: F64) -> List<Run<F64>> {
-  zeros = List.filled(2000, 0.0)
-  log_old = [share, 1.0 - share].map(density => List.filled(2000, density.ln()))
-  List.filled(2, Run { draws: zeros, log_old, log_new: zeros })
-}
-
-test "a run may be five deviations from its size, which are wider for a chain" {
-  // The first run's count is 4000 * share, and at an efficiency of 1 its deviation is about 31.5.
-  (efficiency, deviation) = each((1.0, 31.5), (0.25, 62.5), (4.0, 31.5))
-  step = each(-1.0, 1.0) * deviation / 4000.0
-  expect from_runs(lopsided_runs(0.5 + 4.9 * step), Options { efficiency }).doubt is none
-  expect from_runs(lopsided_runs(0.5 + 5.1 * step), Options { efficiency }).doubt
-    == :inconsistent_run(0)
-}
-
-test "runs that barely overlap may have five stray draws" {
-  for strays in [4, 6] {
-    var runs = normal_runs([0.0, 100.0], [500, 500], 1.0)
-    for draw in 0..strays { runs[0].log_old[1][draw] = 100.0 }
-    expect (mixture.combine(runs, 1.0).inconsistent_run is none) == (strays == 4)
-  }
-}
-
-test "the doubt names the first run that doesn't fit" {
-  // The last two runs overlap, and one lacks its constant. Those before them are far away.
-  sound = each(0, 1, 2)
-  means = List.filled_by(sound, i => 100.0 * F64(i + 1)) + [-0.5, 0.5]
-  var runs = normal_runs(means, List.filled(means.size, 1000), 1.0)
-  for edit run in runs {
-    run.log_old[sound + 1] = run.log_old[sound + 1].map(value => value + 1.0)
-  }
-
-  expect from_runs(runs).doubt == :inconsistent_run(sound)
-}
-
-test "several runs are judged by the caller's limits, before their own doubt" {
-  runs = lopsided_runs(0.9)
-  expect from_runs(runs).doubt == :inconsistent_run(0)
-  expect from_runs(runs, Options { efficiency: 0.5, min_effective_size: 2001.0 }).doubt
-    == :few_effective_draws(2000.0, 2001.0)
-}
-
 test "a very heavy tail has the shape that the published formulas give" {
   // The true shape is 12, which is beyond their grid of candidates.
   log_new = List.filled_by(10_000, i => -12.0 * (F64(i) + 0.5).ln())
@@ -448,86 +289,22 @@ test "raw weights are the density ratios, scaled to the largest" (logs: List<(i8
   }
 }
 
-test "any valid runs give weights that add up to 1" (
-  values: List<F64>,
-  sizes: [u8; 2],
-  efficiency: Efficiency,
-  seed: Int,
-) {
-  finite = values.filter(value => value.is_finite()) + [0.0]
-  others = finite + [impossible]
-  var rng = random.new(seed)
-  var runs = List<Run<Int>>()
-  for index, size in [Int(sizes[0]) % 40, Int(sizes[1]) % 40, 1] {
-    var log_old = List<List<F64>>()
-    for k in 0..3 {
-      log_old.push(picked_from(if k == index { finite } else { others }, size, edit rng))
-    }
-
-    log_new = picked_from(if index == 2 { finite } else { others }, size, edit rng)
-    runs.push(Run { draws: List.filled(size, 0), log_old, log_new })
-  }
-
-  sample = from_runs(runs, Options { efficiency })
-  expect math.sum(sample.weights).is_near(1.0, 1e-12)
-  expect sample.effective_size <= F64(sample.draws.size) + 1e-9
-}
-
-fn picked_from(choices: [F64], count: Size, edit rng: random.Rng) -> List<F64> {
-  List.filled_by(count, _ => choices[rng.below(choices.size)])
-}
-
-test "the most extreme log densities don't overflow a mixture" {
-  huge = F64.max_value()
-  first = Run<Int> { draws: [1], log_old: [[huge], [each(huge, -huge)]], log_new: [huge] }
-  second = Run<Int> { draws: [2], log_old: [[-huge], [-huge]], log_new: [huge] }
-  expect from_runs<Int>([first, second]).weights == [0.0, 1.0]
-}
-
-test "runs that have no possible draw are refused" {
-  empty = Run<Int> { draws: [], log_old: [[], []], log_new: [] }
-  ruled_out = Run<Int> { draws: [1], log_old: [[0.0], [0.0]], log_new: [impossible] }
-  expect from_runs<Int>([empty, empty]) fails :no_draws
-  expect from_runs<Int>([empty, ruled_out]) fails :no_possible_draw
-}
-
-test "an impossible draw's value changes no answer, from one run or several" {
-  var runs = normal_runs([-0.5, 0.5], [300, 300], 1.0)
-  for edit run in runs { run.log_new[7] = impossible }
-  var changed = copy runs
-  value = each(F64.nan(), infinity, -1e300)
-  for edit run in changed { run.draws[7] = value }
-
-  (a, b) = if each(1, 2) == 2 {
-    (from_runs(runs), from_runs(changed))
-  } else {
-    (
-      from_run(runs[0].draws, runs[0].log_old[0], runs[0].log_new),
-      from_run(changed[0].draws, runs[0].log_old[0], runs[0].log_new),
-    )
-  }
-
-  expect a.mean(x => x) == b.mean(x => x)
-  expect a.percentiles([0.0, 50.0, 100.0], x => x) == b.percentiles([0.0, 50.0, 100.0], x => x)
-  expect a.resample(2000, 1) == b.resample(2000, 1)
-}
-
 test "every answer goes by the smoothed weights" {
   // Draw 0 has a third of the raw weight, and very little once that's smoothed.
   var log_new = normal_draws(1000, 0.0, 1).map(x => 0.3 * x)
   log_new[0] = 6.3
   sample = weighed(log_new)
   expect sample.raw_weights[0] > 0.3 * math.sum(sample.raw_weights) and sample.weights[0] < 0.01
-  expect sample.mean(i => if i == 0 { 1.0 } else { 0.0 }).regardless() == sample.weights[0]
-  expect sample.percentile(1.0, i => F64(i)).regardless() > 0.0
-  expect sample.resample(1000, 1).regardless().count(i => i == 0) < 12
+  expect sample.mean(x => indicator(x == 0.0)).regardless() == sample.weights[0]
+  expect sample.percentile(1.0, x => x).regardless() > 0.0
+  expect sample.resample(1000, 1).regardless().count(x => x == 0.0) < 12
 }
 
 test "a tiny weight still counts" {
   sample = weighed(List.filled(10, 0.0) + List.filled(90, -700.0))
   expect sample.threshold.is_near(0.5, 1e-12)
-  expect sample.mean(i => if i < 10 { 0.0 } else { 1.0 }).regardless() > 0.0
-  expect sample.percentile(100.0, i => F64(i)).regardless() == 99.0
+  expect sample.mean(x => indicator(x >= 10.0)).regardless() > 0.0
+  expect sample.percentile(100.0, x => x).regardless() == 99.0
 }
 
 test "a limit or a percent that makes no sense is invalid" {
@@ -550,7 +327,7 @@ test "smoothing doesn't take away a rare outcome that several draws show" {
   log_new = normal_draws(100_000, 0.0, 1).map(x => 0.3 * x)
   broke = List.filled(8, (0.25 * 100_000.0 / 8.0).ln())
   sample = weighed(broke + log_new)
-  expect sample.mean(i => if i < 8 { 1.0 } else { 0.0 }).trusted().is_near(0.2, 0.02)
+  expect sample.mean(x => indicator(x < 8.0)).trusted().is_near(0.2, 0.02)
   expect sample.effective_size < 250.0
 }
 
@@ -558,7 +335,7 @@ test "smoothing doesn't give weight to draws that are all but impossible" {
   // The tail has 300 draws, so it reaches 50 of those.
   noise = normal_draws(10_000, 0.0, 1)
   sample = weighed(List.filled_by(10_000, i => 0.1 * noise[i] - if i < 250 { 0.0 } else { 50.0 }))
-  expect sample.mean(i => if i < 250 { 0.0 } else { 1.0 }).trusted() < 1e-15
+  expect sample.mean(x => indicator(x >= 250.0)).trusted() < 1e-15
 }
 
 test "smoothing can lift a few draws that are all but impossible, as README.md warns" {
@@ -569,8 +346,8 @@ test "smoothing can lift a few draws that are all but impossible, as README.md w
     -50.0 - F64(i) / 10_000.0
   }))
 
-  expect sample.mean(i => if i < 298 { 0.0 } else { 1.0 }).trusted().is_near(4.27e-5, 0.005e-5)
-  doubt = sample.mean_interval(i => if i < 298 { 0.0 } else { 1.0 }).doubt()
+  expect sample.mean(x => indicator(x >= 298.0)).trusted().is_near(4.27e-5, 0.005e-5)
+  doubt = sample.mean_interval(x => indicator(x >= 298.0)).doubt()
   expect doubt is some(:thin_answer(size, _)) and size.is_near(6.354, 0.0005)
 }
 
@@ -591,9 +368,10 @@ test "a reliable probability is within noise of what the raw weights say" (
   sample = weighed(log_new, Options { threshold: each(0.7, infinity) })
   total = math.sum(sample.raw_weights)
   raw = sample.raw_weights.map(weight => weight / total)
-  for at in 1..ends.size {
-    is_inside = List.filled_by(raw.size, i => if ends[at - 1] <= i < ends[at] { 1.0 } else { 0.0 })
-    :reliable(probability) = sample.mean(i => is_inside[i]) else return
+  for nth in 1..ends.size {
+    is_inside =
+      List.filled_by(raw.size, i => if ends[nth - 1] <= i < ends[nth] { 1.0 } else { 0.0 })
+    :reliable(probability) = sample.mean(x => at(is_inside, x)) else return
     plain = math.dot(raw, is_inside)
 
     // The usual standard error of a weighted mean, by the larger of each draw's two weights.
@@ -609,7 +387,7 @@ test "a heavy tail of discrete draws is unreliable" {
     log_new.grow_by(times, 0.8 * 5.0.ln() * F64(faults))
   }
 
-  expect weighed(log_new).mean(i => F64(i)) is :unreliable(_, :heavy_tail(_, _))
+  expect weighed(log_new).mean(x => x) is :unreliable(_, :heavy_tail(_, _))
 }
 
 // Ways for some draws' log densities to be awkward.
@@ -642,33 +420,18 @@ test "any mix of awkward weights gives usable answers" (
   sample = weighed(log_new, Options { efficiency, threshold })
   expect math.sum(sample.weights).is_near(1.0, 1e-12)
   expect sample.effective_size <= F64(log_new.size) + 1e-9
-  ends = sample.percentiles([0.0, 100.0], i => log_new[i]).regardless()
-  expect ends[0] > impossible and ends[0] <= sample.mean(i => log_new[i]).regardless() <= ends[1]
-  expect sample.resample(5, seed).regardless().all(i => log_new[i] > impossible)
+  ends = sample.percentiles([0.0, 100.0], x => at(log_new, x)).regardless()
+  expect ends[0] > impossible
+    and ends[0] <= sample.mean(x => at(log_new, x)).regardless() <= ends[1]
+  expect sample.resample(5, seed).regardless().all(x => at(log_new, x) > impossible)
 }
 
-const ordinary_count = 20_000
-
-// The new log densities of draws that have a light tail, and then of a rare outcome's.
-fn with_rare(rare: [F64]) -> List<F64> {
-  List.filled_by(ordinary_count, i => F64(i) / F64(ordinary_count)) + rare
-}
-
-fn rare_indicator(draw: Int) -> F64 {
-  if draw < ordinary_count { 0.0 } else { 1.0 }
-}
-
-// The sizes are rounded to two places.
-fn is_inflated(doubt: Doubt?, size: F64, raw_size: F64) -> Bool {
-  doubt is some(:inflated_size(after, before))
-    and after.is_near(size, 0.005)
-    and before.is_near(raw_size, 0.005)
-}
+fn rare_indicator(draw: F64) -> F64 { indicator(draw >= 20_000.0) }
 
 test "two draws that have a tenth of the raw weight can't settle a probability" {
-  sample = weighed(with_rare([7.5, 7.6]))
+  sample = weighed(light_tail() + [7.5, 7.6])
   doubt = sample.doubt else panic("it's reliable")
-  expect is_inflated(doubt, 18_483.07, 198.89)
+  expect is_inflated(doubt, "18483.07", "198.89")
 
   mean = sample.mean(rare_indicator)
   expect mean is :unreliable(_, _) and mean.doubt() == doubt
@@ -680,50 +443,38 @@ test "two draws that have a tenth of the raw weight can't settle a probability" 
 }
 
 test "a lone draw is doubted once smoothing it multiplies the effective size by over 4" {
-  expect is_inflated(weighed(with_rare([6.1])).doubt, 18_483.89, 4613.20)
-  sample = weighed(with_rare([6.05]))
+  expect is_inflated(with_outlier(6.1).doubt, "18483.89", "4613.20")
+  sample = with_outlier(6.05)
   expect sample.doubt is none and sample.effective_size.is_near(18_483.89, 0.005)
-  expect effective_count(sample.raw_weights).is_near(4965.01, 0.005)
+  expect kish_size(sample.raw_weights).is_near(4965.01, 0.005)
 
   // Below that factor it's still smoothed away, as README.md warns.
-  expect normalized(sample.raw_weights)[ordinary_count].is_near(0.012, 0.0005)
+  expect raw_shares(sample)[20_000].is_near(0.012, 0.0005)
   expect sample.mean(rare_indicator).trusted().is_near(0.00009, 0.000005)
 }
 
 test "both sizes allow for a chain's efficiency" {
   chain = Options { efficiency: 0.5 }
-  expect is_inflated(weighed(with_rare([6.2]), chain).doubt, 9241.47, 1980.91)
-  sample = weighed(with_rare([6.0]), chain)
+  expect is_inflated(with_outlier(6.2, chain).doubt, "9241.47", "1980.91")
+  sample = with_outlier(6.0, chain)
   expect sample.doubt is none and sample.effective_size.is_near(9241.49, 0.005)
-  expect (0.5 * effective_count(sample.raw_weights)).is_near(2666.82, 0.005)
+  expect (0.5 * kish_size(sample.raw_weights)).is_near(2666.82, 0.005)
 }
 
 test "a dominant draw is the earlier doubt, and no limits make its sample reliable" {
-  log_new = with_rare([8.5])
+  log_new = light_tail() + [8.5]
   expect weighed(log_new).doubt is some(:dominant_draws(size, minimum))
     and size.is_near(63.71, 0.005)
     and minimum == 100.0
   lenient = Options { min_effective_size: 0.0, threshold: each(none, some(infinity)) }
-  expect is_inflated(weighed(log_new, lenient).doubt, 18_483.54, 63.71)
+  expect is_inflated(weighed(log_new, lenient).doubt, "18483.54", "63.71")
 }
 
 test "five rare draws that keep their raw weights are reliable" {
-  sample = weighed(with_rare([7.0, 7.1, 7.2, 7.3, 7.4]))
-  expect sample.weights == normalized(sample.raw_weights)
+  sample = weighed(light_tail() + [7.0, 7.1, 7.2, 7.3, 7.4])
+  expect sample.weights == raw_shares(sample)
   expect sample.mean(rare_indicator).trusted().is_near(0.16447, 0.000005)
   expect sample.effective_size.is_near(180.01, 0.005)
-}
-
-test "several runs are doubted for an inflated size, after their own doubt" {
-  log_new = with_rare([7.5, 7.6])
-  var runs = [log_new[..10_000], log_new[10_000..]].map(part => {
-    zeros = List.filled(part.size, 0.0)
-    Run<F64> { draws: zeros, log_old: [zeros, zeros], log_new: part }
-  })
-
-  expect is_inflated(from_runs(runs).doubt, 18_483.07, 198.89)
-  for edit run in runs { run.log_old[1] = List.filled(run.draws.size, 1.0) }
-  expect from_runs(runs).doubt == :inconsistent_run(0)
 }
 
 test "over many runs, a failure that the draws show is never reliably near 0" {
@@ -736,7 +487,7 @@ test "over many runs, a failure that the draws show is never reliably near 0" {
     if not failures.has(1.0) { continue }
     shown += 1
     sample = weighed(failures.map(failure => failure * 1000.0.ln() + 0.3 * rng.normal()))
-    if sample.mean(i => failures[i]) is :reliable(rate) and rate < 0.01 { near_zero += 1 }
+    if sample.mean(x => at(failures, x)) is :reliable(rate) and rate < 0.01 { near_zero += 1 }
   }
 
   expect shown >= 30
@@ -752,7 +503,7 @@ test "smoothing moves a reliable probability no further than its effective size 
   log_new = rare + List.filled_by(5000, _ => 0.3 * rng.normal())
   options = Options { efficiency: each(1.0, 0.5), min_effective_size: each(100.0, 0.0) }
   sample = weighed(log_new, options)
-  :reliable(probability) = sample.mean(i => if i < rare.size { 1.0 } else { 0.0 }) else return
+  :reliable(probability) = sample.mean(x => indicator(x < F64(rare.size))) else return
   plain = math.sum(sample.raw_weights[..rare.size]) / math.sum(sample.raw_weights)
 
   // That's two standard errors of the difference, if the raw weights are half as precise as the

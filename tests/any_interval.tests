@@ -15,7 +15,7 @@ fn plain_terms(sample: Sample<F64>, values: [F64]) -> List<F64> {
 
 fn is_close(a: F64, b: F64) -> Bool { a.is_near(b, 1e-9 * b.abs() + 1e-12) }
 
-fn plain_size(terms: [F64], efficiency: F64) -> F64 {
+fn size_of_terms(terms: [F64], efficiency: F64) -> F64 {
   efficiency * math.sum_of(terms, term => term.abs()).powi(2) / math.dot(terms, terms)
 }
 
@@ -26,7 +26,7 @@ fn has_terms(
   size_limit: F64 = F64.infinity(),
 ) -> Bool {
   error = (math.dot(terms, terms) / efficiency).sqrt()
-  size = min(plain_size(terms, efficiency), size_limit)
+  size = min(size_of_terms(terms, efficiency), size_limit)
   is_close(interval.standard_error, error)
     and is_close(interval.low, interval.value - z_at_95 * error)
     and is_close(interval.high, interval.value + z_at_95 * error)
@@ -58,7 +58,7 @@ test "a mean and a change follow the plain formulas" (seed: Int) {
     300,
     i => sample.raw_weights[i] / total - baseline.raw_weights[i] / baseline_total,
   )
-  expect has_terms(change, differences, efficiency, plain_size(shifts, efficiency))
+  expect has_terms(change, differences, efficiency, size_of_terms(shifts, efficiency))
 }
 
 test "a percentile follows the plain formulas, with or without ties" (seed: Int) {

@@ -1,6 +1,12 @@
-// Samples for the tests in this folder. Their old log densities are 0, and draw i has the value i.
+// Samples and checks for the tests in this folder.
+import math
+import random
 import reweight { Doubt, Options, Run, Sample, impossible }
 
+pub const infinity = F64.infinity()
+
+// The old log densities are 0, and draw i has the value i. The samples below are like that too,
+// apart from `normal_sample`.
 pub fn weighed(log_new: [F64], options: Options = Options {}) -> Sample<F64> {
   draws = List.filled_by(log_new.size, i => F64(i))
   reweight.from_run(draws, List.filled(draws.size, 0.0), log_new, options)
@@ -19,9 +25,12 @@ pub fn without_first_hundred() -> Sample<F64> {
   weighed(List.filled(100, impossible) + List.filled(900, 0.0))
 }
 
-// 20,001 draws that have a light tail, apart from the last, whose weight smoothing takes away.
+// The new log densities of 20,000 draws that have a light tail.
+pub fn light_tail() -> List<F64> { List.filled_by(20_000, i => F64(i) / 20_000.0) }
+
+// Those draws and one more, whose weight smoothing takes away.
 pub fn with_outlier(log_last: F64, options: Options = Options {}) -> Sample<F64> {
-  weighed(List.filled_by(20_000, i => F64(i) / 20_000.0) + [log_last], options)
+  weighed(light_tail() + [log_last], options)
 }
 
 // 4,000 draws whose weights have a Pareto tail of this shape.
@@ -39,6 +48,27 @@ pub fn two_runs(log_second: F64, size: Size = 200) -> Sample<F64> {
   }))
 }
 
+pub fn log_normal(x: F64, mean: F64, deviation: F64) -> F64 {
+  -0.5 * ((x - mean) / deviation).powi(2) - deviation.ln()
+}
+
+pub fn normal_draws(count: Size, mean: F64, seed: Int) -> List<F64> {
+  var rng = random.new(seed)
+  List.filled_by(count, _ => mean + rng.normal())
+}
+
+// Reweights draws from the standard normal distribution to another normal one.
+pub fn normal_sample(
+  count: Size,
+  mean: F64,
+  deviation: F64,
+  options: Options = Options {},
+) -> Sample<F64> {
+  draws = normal_draws(count, 0.0, 1)
+  log_old = draws.map(x => log_normal(x, 0.0, 1.0))
+  reweight.from_run(draws, log_old, draws.map(x => log_normal(x, mean, deviation)), options)
+}
+
 pub fn at<T: Copy>(values: [T], draw: F64) -> T {
   values[draw.to_int() else panic("a draw is its position")]
 }
@@ -48,6 +78,14 @@ pub fn parity(draw: F64) -> F64 { draw.floor_mod(2.0) }
 pub fn indicator(is_true: Bool) -> F64 {
   if is_true { 1.0 } else { 0.0 }
 }
+
+pub fn raw_shares(sample: Sample<F64>) -> List<F64> {
+  total = math.exact_sum(sample.raw_weights)
+  sample.raw_weights.map(weight => weight / total)
+}
+
+// The plain formula for the effective size of independent draws that have these weights.
+pub fn kish_size(weights: [F64]) -> F64 { math.sum(weights).powi(2) / math.dot(weights, weights) }
 
 // Whether a number rounds to a figure that's written out, such as "5.7735".
 pub fn rounds_to(number: F64, figure: Str) -> Bool {
@@ -61,4 +99,10 @@ pub fn is_thin(doubt: Doubt?, size: Str, minimum: F64) -> Bool {
 
 pub fn is_unsteady(doubt: Doubt?, shape: Str) -> Bool {
   doubt is some(:unsteady_error(reported)) and rounds_to(reported, shape)
+}
+
+pub fn is_inflated(doubt: Doubt?, size: Str, raw_size: Str) -> Bool {
+  doubt is some(:inflated_size(after, before))
+    and rounds_to(after, size)
+    and rounds_to(before, raw_size)
 }

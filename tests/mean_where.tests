@@ -1,9 +1,9 @@
 import math
 import random
-import reweight { ConditionError, Doubt, InvalidValue, Options, Sample, impossible }
+import reweight { ConditionError, InvalidValue, Options, Sample, impossible }
 import ./helpers {
-  at, indicator, is_thin, nudged, pareto_tailed, parity, rounds_to, two_runs, unchanged, weighed,
-  with_outlier, without_first_hundred,
+  at, indicator, is_inflated, is_thin, kish_size, light_tail, nudged, pareto_tailed, parity,
+  rounds_to, two_runs, unchanged, weighed, with_outlier, without_first_hundred,
 }
 
 test "a mean is among just the draws that meet the condition, from one run or several" {
@@ -167,12 +167,6 @@ test "a reliable mean never has half of the weight that counts on 24 draws" (
   }
 }
 
-fn is_inflated(doubt: Doubt?, size: Str, raw_size: Str) -> Bool {
-  doubt is some(:inflated_size(after, before))
-    and rounds_to(after, size)
-    and rounds_to(before, raw_size)
-}
-
 test "a mean is doubted if smoothing took away a draw that mattered among those that count" {
   mean = with_outlier(6.05).mean_where(x => x >= 15_000.0, x => indicator(x == 20_000.0))
   expect rounds_to(mean.regardless(), "0.000259") and is_inflated(mean.doubt(), "4974.7", "741.8")
@@ -183,18 +177,16 @@ test "a mean is doubted if smoothing took away a draw that mattered among those 
   expect rounds_to(milder.trusted(), "0.000256")
 }
 
-fn plain_size(weights: [F64]) -> F64 { math.sum(weights).powi(2) / math.dot(weights, weights) }
-
 test "both sizes of the draws that count allow for a chain's efficiency, at any minimum" {
   sample = with_outlier(6.0, Options { efficiency: 0.5, min_effective_size: each(100.0, 0.0) })
-  size = 0.5 * plain_size(sample.weights[15_000..])
-  raw_size = 0.5 * plain_size(sample.raw_weights[15_000..])
+  size = 0.5 * kish_size(sample.weights[15_000..])
+  raw_size = 0.5 * kish_size(sample.raw_weights[15_000..])
   doubt = sample.mean_where(x => x >= 15_000.0, x => x).doubt()
   expect is_inflated(doubt, size.to_fixed(3), raw_size.to_fixed(3))
 }
 
 test "a million draws that don't count can't hide that smoothing took away two that do" {
-  log_new = List.filled_by(20_000, i => F64(i) / 20_000.0) + [7.5, 7.6]
+  log_new = light_tail() + [7.5, 7.6]
   sample = weighed(log_new + List.filled_by(1_000_000, i => F64(i) / 1e6))
   expect sample.doubt is none
   mean = sample.mean_where(x => x < 20_002.0, x => indicator(x >= 20_000.0))
@@ -224,14 +216,14 @@ test "a mean is doubted if the draws that count have a heavy tail, though the sa
 test "their heavy tail comes after too few draws, and before an inflated size" {
   // Draw 20,000 is an outlier, and the 3,000 after it have a heavy tail of far smaller weights.
   hidden = List.filled_by(3000, i => -1.2 * ((F64(i) + 0.5) / 3000.0).ln() - 10.0)
-  log_new = List.filled_by(20_000, i => F64(i) / 20_000.0) + [6.05] + hidden
+  log_new = light_tail() + [6.05] + hidden
   sample = weighed(log_new)
   expect sample.mean_where(x => x > 20_000.0, x => x) is :unreliable(_, :thin_answer(_, _))
 
   lenient = weighed(log_new, Options { min_effective_size: 0.0 })
   expect lenient.mean_where(x => x >= 20_000.0, x => x) is :unreliable(_, :heavy_tail(_, _))
   (weights, raw_weights) = (lenient.weights[20_000..], lenient.raw_weights[20_000..])
-  expect plain_size(weights) > 4.0 * plain_size(raw_weights)
+  expect kish_size(weights) > 4.0 * kish_size(raw_weights)
 }
 
 test "their tail adds no doubt if it's flat or too short" {

@@ -2,7 +2,7 @@
 import math
 import random
 import reweight { Confidence, Doubt, MeanInterval, Options, Percent, Run, Sample, impossible }
-import ./helpers { at, indicator, rounds_to, unchanged, weighed, with_outlier }
+import ./helpers { at, indicator, light_tail, rounds_to, unchanged, weighed, with_outlier }
 
 fn is_moved(doubt: Doubt?, figure: Str) -> Bool {
   doubt is some(:moved_by_smoothing(raw_answer)) and rounds_to(raw_answer, figure)
@@ -41,7 +41,7 @@ test "a change goes by its own narrower interval" {
 
 test "a change takes both samples before smoothing" {
   // The baseline's outlier is its first draw, so its raw mean is 20,000 less 11,674.99.
-  baseline = weighed([5.0] + List.filled_by(20_000, i => F64(19_999 - i) / 20_000.0))
+  baseline = weighed([5.0] + light_tail().reversed())
   expect is_moved(with_outlier(6.05).change_from(baseline, x => x).doubt(), "3415.951")
 }
 
@@ -92,7 +92,7 @@ test "very large or small values are doubted as ordinary ones are" {
 
 test "a draw that has no weight isn't in the raw answer, even if it has a raw weight" {
   // The second draw's raw weight is the smallest that a float can hold.
-  sample = weighed([impossible, -738.5] + List.filled_by(20_000, i => F64(i) / 20_000.0) + [6.05])
+  sample = weighed([impossible, -738.5] + light_tail() + [6.05])
   expect sample.raw_weights[1] > 0.0 and sample.weights[1] == 0.0
   mean = sample.mean_interval(x => if x < 2.0 { panic("it has no weight") } else { x - 2.0 })
   expect is_moved(mean.doubt(), "11740.96")
@@ -192,7 +192,7 @@ test "a percentile is judged by the plain formula, whatever the level" (
 }
 
 test "several runs are doubted as one is" {
-  log_new = List.filled_by(20_000, i => F64(i) / 20_000.0) + [6.05]
+  log_new = light_tail() + [6.05]
   sample = reweight.from_runs([(0, 10_000), (10_000, 20_001)].map(((start, end)) => {
     zeros = List.filled(end - start, 0.0)
     draws = List.filled_by(end - start, i => F64(start + i))
