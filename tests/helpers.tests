@@ -69,6 +69,9 @@ pub fn normal_sample(
   reweight.from_run(draws, log_old, draws.map(x => log_normal(x, mean, deviation)), options)
 }
 
+// Some draws that have the same log density under the new assumptions, give or take `spread`.
+pub data Cluster { count: u8, height: i8, spread: u8 }
+
 pub fn at<T: Copy>(values: [T], draw: F64) -> T {
   values[draw.to_int() else panic("a draw is its position")]
 }
