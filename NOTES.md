@@ -40,7 +40,6 @@
   For the fit they're spread along a power of their rank, so with ties the shape differs from the
   published method's, and a few steep steps can count as a heavy tail, even if it's bounded. The
   weight that spreading adds or removes doesn't stay in the smoothed weights.
-- If the tail's weights all tie, as when nothing changed, it's `:flat`, and isn't heavy.
 - A heavy tail is still smoothed, unless it's too wide to fit in floats. Its shape is then infinity.
 - Any other tail is left as it is if smoothing would change it too much: if the squares of the weights'
   changes, each over the larger of its two weights, add up to more than 4/efficiency. Its shape is

@@ -104,6 +104,12 @@ test "tiny weights and very large or small values work as ordinary ones do" {
   expect (mean.trusted() / scale).is_near(799.5, 1e-9)
 }
 
+test "uneven weights that are almost too small for a float lose accuracy, as README.md warns" {
+  (log_top, figure) = each((-700.0, "343"), (-737.0, "280"))
+  sample = weighed(List.filled_by(1000, i => log_top - F64(i) / 500.0) + List.filled(1000, 0.0))
+  expect rounds_to(sample.mean_where(x => x < 1000.0, x => x).trusted(), figure)
+}
+
 test "it follows the plain formula" (seed: Int) {
   var rng = random.new(seed)
   sample =
