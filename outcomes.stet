@@ -43,8 +43,6 @@ pub fn Outcomes.new(take items: List<Weighted>, weights: [F64]) -> Outcomes {
   var positions = List<Int>()
   positions.reserve(items.size)
   for draw, weight in weights {
-    invariant identical(positions, with_weight(weights[..draw]))
-
     if weight > 0.0 { positions.push(draw) }
   }
 

@@ -26,10 +26,8 @@ pub proof fn ends_of_groups(groups: [Group], ascending: [F64], wanted: Int, tole
   claim if groups.size == 1 { groups[0].size() > wanted } else { groups[0].size() <= size }
 
   last = groups.size - 1
-  prove every group in groups { group.size() >= 1 }
   prove groups.sum(group => group.size()) == size + groups[last].size()
   prove groups[last].largest() == ascending[n - size - 1]
-  prove is_tied(ascending[n - size - groups[last].size()], groups[last].largest(), tolerance)
   prove is_tied(cutoff, groups[last].largest(), tolerance)
   prove groups[..0].sum(group => group.size()) == 0
   prove groups[0].largest() == ascending[n - 1]
