@@ -39,7 +39,14 @@ fn Sample.outcomes(self, quantity: fn(T) -> F64, is_usable: fn(F64) -> Bool) -> 
   }
 
   proof outcomes.items_are_at_positions(@draws.map(quantity), @weights)
-  Outcomes(@weighted_values(@weights, quantity, is_usable), @weights)
+  positions = outcomes.find_positions(@weights)
+  items = positions.map(draw => {
+    value = quantity(@draws[draw])
+    if not is_usable(value) { fail InvalidValue { draw } }
+    Weighted { value, weight: @weights[draw] }
+  })
+
+  Outcomes(items, positions, @weights)
 }
 
 // Returns the sample's outcomes with their shares of the weight before smoothing.

@@ -29,7 +29,7 @@ pub data Terms { scaled: List<F64>, exponent: Int }
 // A draw's term, and how much of the draw has it. That share is positive.
 data Part { term: F64, share: F64 = 1.0 }
 
-data Noise { standard_error: F64, effective_size: F64 }
+pub data Noise { standard_error: F64, effective_size: F64 }
   where standard_error >= 0.0 and effective_size >= 0.0
 
 // Values are scaled so that the largest is about 2 to this power. That leaves room below it for the
@@ -39,7 +39,8 @@ const working_exponent = 256
 // Returns each item's weight times its value less the mean. The values are finite.
 pub fn mean_terms(items: [Weighted]) -> Terms {
   heaviest = items.max_by(item => item.weight) else panic("some draw has a weight")
-  largest = items.map(item => item.value.abs()).max() else panic("some draw has a weight")
+  var largest = 0.0
+  for item in items { largest = max(largest, item.value.abs()) }
   exponent = largest.frexp().1 - working_exponent
 
   // The rounded mean isn't subtracted. If nearly all of the weight is on one value, its rounding
@@ -76,7 +77,9 @@ pub fn change_terms(sample: Outcomes, baseline: Outcomes) -> Terms {
 }
 
 // Returns one of the terms, divided by 2^exponent.
-fn Terms.at_scale(self, i: Int, exponent: Int) -> F64 { @scaled[i].ldexp(@exponent - exponent) }
+fn Terms.at_scale(self, i: Int, exponent: Int) -> F64 {
+  if exponent == @exponent { @scaled[i] } else { @scaled[i].ldexp(@exponent - exponent) }
+}
 
 fn Terms.are_zero(self) -> Bool { @scaled.all(term => term == 0.0) }
 
@@ -88,7 +91,7 @@ pub fn around(
   level: Confidence,
   size_limit: F64 = F64.infinity(),
 ) -> MeanInterval {
-  noise = measure(terms.scaled.map(term => Part { term }), efficiency)
+  noise = measure(terms.scaled, term => Part { term }, efficiency)
   standard_error = noise.standard_error.ldexp(terms.exponent)
   (low, high) = ends(value, standard_error, confidence.normal_value(level))
   effective_size = min(noise.effective_size, size_limit)
@@ -109,7 +112,7 @@ pub fn size_of_difference(first: [F64], second: [F64], efficiency: F64) -> F64 {
     Part { term: differences[i] - imbalance * (first[i] + second[i]) }
   })
 
-  measure(parts, efficiency).effective_size
+  measure(parts, part => part, efficiency).effective_size
 }
 
 // Returns the ends that an interval has at another level.
@@ -133,11 +136,17 @@ fn ends(value: F64, standard_error: F64, z: F64) -> (F64, F64) {
   (-F64.infinity(), F64.infinity())
 }
 
+// Returns the noise in the share of the weight that's below a percentile.
+pub fn percentile_noise(ranking: Ranking, percent: Percent, efficiency: F64) -> Noise {
+  parts = percentile_parts(ranking.items, percent, ranking.percentile(percent))
+  measure(parts, part => part, efficiency)
+}
+
 // Returns a percentile, between those that are z errors of its share below and above it.
 pub fn of_percentile(
   ranking: Ranking,
   percent: Percent,
-  efficiency: F64,
+  noise: Noise,
   level: Confidence,
 ) -> PercentileInterval {
   proved require ranking.is_ordered()
@@ -146,7 +155,6 @@ pub fn of_percentile(
   claim result.effective_size >= 0.0
 
   value = ranking.percentile(percent)
-  noise = measure(percentile_parts(ranking.items, percent, value), efficiency)
   margin = 100.0 * confidence.normal_value(level) * noise.standard_error
   low = ranking.percentile(max(percent - margin, 0.0))
   high = ranking.percentile(min(percent + margin, 100.0))
@@ -191,15 +199,16 @@ fn percentile_parts(items: [Weighted], percent: Percent, value: F64) -> List<Par
   parts
 }
 
-fn measure(parts: [Part], efficiency: F64) -> Noise {
+// `part_of` saves making a list of parts from a list of terms.
+fn measure<T: Plain>(items: [T], part_of: fn(T) -> Part, efficiency: F64) -> Noise {
   var largest = 0.0
-  for part in parts { largest = max(largest, part.term.abs()) }
+  for item in items { largest = max(largest, part_of(item).term.abs()) }
   if largest == 0.0 { return Noise { standard_error: 0.0, effective_size: 0.0 } }
 
   // In units of the largest term, no square that matters underflows, and equal terms add up without
   // rounding.
-  total = math.sum_of(parts, part => part.share * (part.term.abs() / largest))
-  squares = math.sum_of(parts, part => part.share * (part.term / largest).powi(2))
+  total = math.sum_of(items, item => part_of(item).share * (part_of(item).term.abs() / largest))
+  squares = math.sum_of(items, item => part_of(item).share * (part_of(item).term / largest).powi(2))
   Noise {
     standard_error: largest * (squares.sqrt() / efficiency.sqrt()),
     effective_size: efficiency * total * (total / squares),

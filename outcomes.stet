@@ -36,15 +36,24 @@ pub spec fn with_weight(weights: [F64]) -> [Int] {
   if weights[last] > 0.0 { before + [last] } else { before }
 }
 
-// There's an item for each of the weights that's positive.
-pub fn Outcomes.new(take items: List<Weighted>, weights: [F64]) -> Outcomes {
-  claim identical(result.items, old items) and identical(result.weights, weights)
+// Returns the positions of the draws that have weight, in order.
+pub fn find_positions(weights: [F64]) -> List<Int> {
+  claim identical(result, with_weight(weights))
 
   var positions = List<Int>()
-  positions.reserve(items.size)
   for draw, weight in weights {
     if weight > 0.0 { positions.push(draw) }
   }
+
+  positions
+}
+
+pub fn Outcomes.new(
+  take items: List<Weighted>,
+  take positions: List<Int>,
+  weights: [F64],
+) -> Outcomes {
+  proved require identical(positions, with_weight(weights))
 
   Outcomes { items, positions, weights }
 }

@@ -474,8 +474,9 @@ pub fn Sample.percentile_interval(
     values = @draws.map(quantity)
     plain = summaries.percentiles(weighted(values, @weights), [percent])[0]
     raw = summaries.percentiles(weighted(values, @raw_shares()), [percent])[0]
-    at_95 =
-      intervals.of_percentile(Ranking.new(weighted(values, @weights)), percent, @efficiency, 95.0)
+    ranked = Ranking.new(weighted(values, @weights))
+    own_noise = intervals.percentile_noise(ranked, percent, @efficiency)
+    at_95 = intervals.of_percentile(ranked, percent, own_noise, 95.0)
     identical(interval.value, plain)
       and interval.low <= interval.value <= interval.high
       and is_verdict(
@@ -495,8 +496,9 @@ pub fn Sample.percentile_interval(
   if not summaries.are_usable(found.items) { panic("weights are finite") }
   raw_answer = Ranking.new(@unsmoothed(found)).percentile(percent)
   ranking = Ranking.new(found.items)
-  interval = intervals.of_percentile(ranking, percent, @efficiency, level)
-  judged = intervals.of_percentile(ranking, percent, @efficiency, verdict.judging_confidence)
+  noise = intervals.percentile_noise(ranking, percent, @efficiency)
+  interval = intervals.of_percentile(ranking, percent, noise, level)
+  judged = intervals.of_percentile(ranking, percent, noise, verdict.judging_confidence)
   doubt = @interval_doubt(self, interval.effective_size, raw_answer, (judged.low, judged.high))
   verdict.mark(interval, doubt)
 }

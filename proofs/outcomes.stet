@@ -1,11 +1,12 @@
 part of outcomes
 
-// Each item has the value of the draw at its position.
+// Each item has the value and the weight of the draw at its position.
 pub proof fn items_are_at_positions(values: [F64], weights: [F64]) {
   claim if weights.size <= values.size {
     items = weighted(values, weights)
-    items.size == with_weight(weights).size
-      and every i, draw in with_weight(weights) { identical(items[i].value, values[draw]) }
+    items.size == with_weight(weights).size and every i, draw in with_weight(weights) {
+      identical(items[i], Weighted { value: values[draw], weight: weights[draw] })
+    }
   }
 
   if weights.size > 0 { items_are_at_positions(values, weights[..weights.size - 1]) }
